@@ -1,0 +1,1 @@
+// Cuts a backup stream into pieces, at places that are chosen by its content.
