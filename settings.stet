@@ -1,0 +1,15 @@
+// The sizes that decide where a stream is cut. Changing any of them moves the cuts.
+
+// All sizes are in bytes.
+pub data Settings {
+  // The checksum never cuts a piece shorter than this.
+  min_size: u32 = 16 * 1024,
+  // The size that pieces of a large file have on average, if the maximum is well above it.
+  average_size: u32 = 64 * 1024,
+  // No data piece is longer than this.
+  max_size: u32 = 256 * 1024,
+}
+
+pub fn Settings.is_valid(self) -> Bool { 1 <= @min_size <= @average_size <= @max_size }
+
+pub type ValidSettings = Settings where it.is_valid()
