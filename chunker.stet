@@ -1,1 +1,85 @@
 // Cuts a backup stream into pieces, at places that are chosen by its content.
+//
+// Push bytes, and after each push call `next` until it returns none. At the end of the stream, call
+// `finish`, and collect the last pieces in the same way.
+
+import ./cuts
+import ./settings { Settings, ValidSettings }
+
+pub data Piece {
+  // Where the piece begins in the stream.
+  offset: Int,
+  size: Int,
+}
+
+pub fn Piece.end(self) -> Int { @offset + @size }
+
+// The sizes don't keep the order that Settings describes.
+pub type SettingsProblem = invalid
+
+pub type PushProblem =
+  // `finish` has been called.
+  | finished
+  // The stream's offsets would no longer fit in 63 bits.
+  | too_long
+
+pub type Chunker {
+  settings: ValidSettings,
+  // This has three parts: bytes that are done with, then the latest piece's, and then the *pending*
+  // bytes, which aren't yet in any piece.
+  buffer: List<u8> = [],
+  piece_start: Size = 0,
+  pending_start: Size = 0,
+  // The offset of the first pending byte.
+  offset: Int = 0,
+  is_finished: Bool = false,
+}
+
+export fn default_settings() -> Settings { Settings {} }
+
+// Begins a stream.
+export fn Chunker.new(settings: Settings) -> Chunker fails SettingsProblem {
+  if not settings.is_valid() { fail :invalid }
+  Chunker { settings }
+}
+
+// Returns the offset in the stream of the next byte to push.
+export fn Chunker.push_offset(self) -> Int { @offset + @pending().size }
+
+// Adds bytes to the stream. They're copied, so the caller can reuse its buffer at once. A push that
+// fails changes nothing.
+export fn Chunker.push(edit self, bytes: [u8]) fails PushProblem {
+  if @is_finished { fail :finished }
+  if bytes.size > Int.max_value() - @push_offset() { fail :too_long }
+
+  // Waiting until half of the buffer is done with keeps this from moving bytes over and over.
+  if @piece_start >= @buffer.size - @piece_start {
+    @buffer.remove_range(0, @piece_start)
+    (@piece_start, @pending_start) = (0, @pending_start - @piece_start)
+  }
+
+  @buffer.extend(bytes)
+}
+
+// Ends the stream, so that `next` can return the pieces that it was holding back.
+export fn Chunker.finish(edit self) { @is_finished = true }
+
+// Returns the next piece. If it returns none, push more bytes, or after `finish`, the stream is
+// over.
+export fn Chunker.next(edit self) -> Piece? {
+  @piece_start = @pending_start
+  window_size = cuts.window_size(@settings)
+  needed = if @is_finished { 1 } else { window_size }
+  if @pending().size < needed { return none }
+
+  size = cuts.first_cut(@settings, @pending().first_items(window_size))
+  @pending_start += size
+  @offset += size
+  Piece { offset: @offset - size, size }
+}
+
+// Returns the bytes of the piece that the latest call of `next` returned. They're borrowed from the
+// chunker, so use them before any call that changes it.
+export fn Chunker.piece_bytes(self) -> [u8] { @buffer[@piece_start..@pending_start] }
+
+fn Chunker.pending(self) -> [u8] { @buffer[@pending_start..] }

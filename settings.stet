@@ -1,6 +1,6 @@
 // The sizes that decide where a stream is cut. Changing any of them moves the cuts.
 
-// All sizes are in bytes.
+// All sizes are in bytes, and they have to be in order: 1 <= min_size <= average_size <= max_size.
 pub data Settings {
   // The checksum never cuts a piece shorter than this.
   min_size: u32 = 16 * 1024,

@@ -1,0 +1,33 @@
+const fixed_size = Settings { min_size: 4, average_size: 4, max_size: 4 }
+
+test "sizes that are out of order are refused" {
+  expect Chunker.new(default_settings()) succeeds
+  expect Chunker.new(Settings { ..fixed_size, min_size: each(0, 5) }) fails :invalid
+  expect Chunker.new(Settings { ..fixed_size, max_size: 3 }) fails :invalid
+}
+
+test "a push after the end is refused, and loses nothing" {
+  var chunker = Chunker.new(fixed_size)
+  chunker.push("abc")
+  chunker.finish()
+  expect chunker.push("d") fails :finished
+  expect chunker.next() == Piece { offset: 0, size: 3 } and chunker.piece_bytes() == "abc"
+  expect chunker.next() is none
+}
+
+test "a stream can reach the last offset, but not pass it" {
+  var chunker = Chunker { settings: fixed_size, offset: Int.max_value() - 3 }
+  expect chunker.push("abcd") fails :too_long
+  chunker.push("abc")
+  chunker.finish()
+  expect chunker.next() == Piece { offset: Int.max_value() - 3, size: 3 }
+}
+
+test "the buffer stays small if the pieces are collected" {
+  var chunker = Chunker.new(fixed_size)
+  for _ in 0..1000 {
+    chunker.push("abc")
+    while chunker.next() is not none {}
+    expect chunker.buffer.size <= 2 * cuts.window_size(fixed_size) + 3
+  }
+}

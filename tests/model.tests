@@ -1,0 +1,39 @@
+// A slow, plain version of the rules in README.md. It sees the whole stream at once, and calls
+// none of the library's code.
+
+import splitmix
+import ../chunker { Piece }
+import ../settings { Settings }
+
+pub fn pieces(settings: Settings, bytes: [u8]) -> List<Piece> {
+  var found = List<Piece>(), start = 0
+  while start < bytes.size {
+    end = data_end(settings, bytes, start)
+    found.push(Piece { offset: start, size: end - start })
+    start = end
+  }
+
+  found
+}
+
+fn data_end(settings: Settings, bytes: [u8], start: Int) -> Int {
+  limit = min(bytes.size, start + settings.max_size)
+  (marks, fallbacks) = candidates(settings, bytes, start, limit)
+  if marks.first() is some(mark) { return mark }
+  if limit == bytes.size { return limit }
+  fallbacks.last() else limit
+}
+
+// Lists the marks and the fallbacks for a piece that begins at `start`, up to `limit`.
+fn candidates(settings: Settings, bytes: [u8], start: Int, limit: Int) -> (List<Int>, List<Int>) {
+  spacing = u64(settings.average_size - settings.min_size) + 1
+  var marks = List<Int>(), fallbacks = List<Int>(), checksum: u64 = 0
+  for at in start..limit {
+    checksum = checksum *% 2 +% splitmix.mix((u64(bytes[at]) + 1) *% splitmix.increment)
+    if at + 1 - start < settings.min_size { continue }
+    if checksum <= u64.max_value() / spacing { marks.push(at + 1) }
+    if checksum <= u64.max_value() / ((spacing + 3) / 4) { fallbacks.push(at + 1) }
+  }
+
+  (marks, fallbacks)
+}
