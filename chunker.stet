@@ -1,9 +1,10 @@
 // Cuts a backup stream into pieces, at places that are chosen by its content.
 //
-// Push bytes, and after each push call `next` until it returns none. At the end of the stream, call
-// `finish`, and collect the last pieces in the same way.
+// Call `begin_file` before each file, push its bytes, and after each push call `next` until it
+// returns none. At the end of the stream, call `finish`, and collect the last pieces in the same
+// way.
 
-import ./cuts
+import ./cuts { Window }
 import ./settings { Settings, ValidSettings }
 
 pub data Piece {
@@ -32,6 +33,9 @@ pub type Chunker {
   pending_start: Size = 0,
   // The offset of the first pending byte.
   offset: Int = 0,
+  // The offsets where files begin, in order. The first `passed_files` are no longer after `offset`.
+  file_starts: List<Int> = [],
+  passed_files: Size = 0,
   is_finished: Bool = false,
 }
 
@@ -46,6 +50,13 @@ export fn Chunker.new(settings: Settings) -> Chunker fails SettingsProblem {
 // Returns the offset in the stream of the next byte to push.
 export fn Chunker.push_offset(self) -> Int { @offset + @pending().size }
 
+// Says that the next byte to be pushed is the first of a file. The stream's first byte always is.
+// Saying so twice does nothing more, so an empty file has no effect on the cuts.
+export fn Chunker.begin_file(edit self) {
+  if @pending().is_empty() or @file_starts.last() == @push_offset() { return }
+  @file_starts.push(@push_offset())
+}
+
 // Adds bytes to the stream. They're copied, so the caller can reuse its buffer at once. A push that
 // fails changes nothing.
 export fn Chunker.push(edit self, bytes: [u8]) fails PushProblem {
@@ -56,6 +67,8 @@ export fn Chunker.push(edit self, bytes: [u8]) fails PushProblem {
   if @piece_start >= @buffer.size - @piece_start {
     @buffer.remove_range(0, @piece_start)
     (@piece_start, @pending_start) = (0, @pending_start - @piece_start)
+    @file_starts.remove_range(0, @passed_files)
+    @passed_files = 0
   }
 
   @buffer.extend(bytes)
@@ -68,13 +81,11 @@ export fn Chunker.finish(edit self) { @is_finished = true }
 // over.
 export fn Chunker.next(edit self) -> Piece? {
   @piece_start = @pending_start
-  window_size = cuts.window_size(@settings)
-  needed = if @is_finished { 1 } else { window_size }
+  needed = if @is_finished { 1 } else { cuts.window_size(@settings) }
   if @pending().size < needed { return none }
 
-  size = cuts.first_cut(@settings, @pending().first_items(window_size))
-  @pending_start += size
-  @offset += size
+  size = cuts.first_cut(@settings, @window())
+  @advance(size)
   Piece { offset: @offset - size, size }
 }
 
@@ -83,3 +94,18 @@ export fn Chunker.next(edit self) -> Piece? {
 export fn Chunker.piece_bytes(self) -> [u8] { @buffer[@piece_start..@pending_start] }
 
 fn Chunker.pending(self) -> [u8] { @buffer[@pending_start..] }
+
+fn Chunker.pending_files(self) -> [Int] { @file_starts[@passed_files..] }
+
+fn Chunker.window(self) -> Window {
+  bytes = @pending().first_items(cuts.window_size(@settings))
+  file_count = @pending_files().partition_point(start => start < @offset + bytes.size)
+  Window { offset: @offset, bytes, file_starts: @pending_files()[..file_count] }
+}
+
+// Moves past some of the pending bytes.
+fn Chunker.advance(edit self, size: Size) {
+  @pending_start += size
+  @offset += size
+  @passed_files += @pending_files().partition_point(start => start <= @offset)
+}

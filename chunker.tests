@@ -26,8 +26,10 @@ test "a stream can reach the last offset, but not pass it" {
 test "the buffer stays small if the pieces are collected" {
   var chunker = Chunker.new(fixed_size)
   for _ in 0..1000 {
+    chunker.begin_file()
     chunker.push("abc")
     while chunker.next() is not none {}
     expect chunker.buffer.size <= 2 * cuts.window_size(fixed_size) + 3
+    expect chunker.file_starts.size <= 5
   }
 }

@@ -3,6 +3,7 @@
 import random
 import ../chunker { Chunker, Piece }
 import ../settings { Settings }
+import ./model { Stream }
 
 pub const small = Settings { min_size: 64, average_size: 128, max_size: 256 }
 
@@ -20,48 +21,93 @@ pub fn any_settings(edit rng: random.Rng) -> Settings {
   Settings { min_size: u32(min_size), average_size: u32(average_size), max_size: u32(max_size) }
 }
 
-// Makes a stream out of noise and runs of one byte.
-pub fn any_stream(edit rng: random.Rng, settings: Settings) -> List<u8> {
-  var bytes = List<u8>()
-  for _ in 0..rng.below(30) {
-    size = rng.below(2 * Int(settings.max_size))
-    if rng.chance(0.7) {
-      bytes.extend(rng.bytes(size))
+pub fn stream_of(files: [List<u8>]) -> Stream {
+  var stream = Stream {}
+  for file in files {
+    stream.file_starts.push(stream.bytes.size)
+    stream.bytes.extend(file)
+  }
+
+  stream
+}
+
+// Makes files out of noise and runs of one byte, often with sizes that are close to a setting.
+pub fn any_stream(edit rng: random.Rng, settings: Settings) -> Stream {
+  limits = [1, settings.min_size, settings.max_size]
+  boundary_chance = rng.float()
+  var stream = Stream {}
+  for _ in 0..rng.below(40) {
+    if rng.chance(boundary_chance) { stream.file_starts.push(stream.bytes.size) }
+    limit = Int(limits[rng.below(limits.size)])
+    size = if rng.chance(0.5) {
+      max(limit + rng.between(-1, 1), 0)
     } else {
-      bytes.grow_by(size, u8(rng.below(3)))
+      rng.between(0, 2 * limit)
+    }
+
+    if rng.chance(0.7) {
+      stream.bytes.extend(rng.bytes(size))
+    } else {
+      stream.bytes.grow_by(size, u8(rng.below(3)))
     }
   }
 
-  bytes
+  stream
 }
 
-// Cuts a stream with a single push.
-pub fn cut(settings: Settings, bytes: [u8]) -> List<Piece> {
+// Cuts a stream with one push for each file, and collects all of the pieces at the end.
+pub fn cut(settings: Settings, stream: Stream) -> List<Piece> {
   var chunker = Chunker.new(settings), pieces = List<Piece>()
-  chunker.push(bytes)
+  while chunker.push_offset() < stream.bytes.size { push(edit chunker, stream, stream.bytes.size) }
   chunker.finish()
-  while collect(edit chunker, bytes, edit pieces) {}
+  while collect(edit chunker, stream, edit pieces) {}
   pieces
 }
 
 // Cuts a stream with pushes of random sizes, and often leaves pieces waiting between them.
-pub fn cut_unevenly(settings: Settings, bytes: [u8], edit rng: random.Rng) -> List<Piece> {
+pub fn cut_unevenly(settings: Settings, stream: Stream, edit rng: random.Rng) -> List<Piece> {
   var chunker = Chunker.new(settings), pieces = List<Piece>()
   largest_push = 1 << rng.below(10)
-  while chunker.push_offset() < bytes.size {
-    chunker.push(bytes[chunker.push_offset()..].first_items(rng.between(0, largest_push)))
-    while rng.chance(0.8) and collect(edit chunker, bytes, edit pieces) {}
+  while chunker.push_offset() < stream.bytes.size {
+    push(edit chunker, stream, rng.between(0, largest_push))
+    while rng.chance(0.8) and collect(edit chunker, stream, edit pieces) {}
   }
 
+  if stream.file_starts.has(stream.bytes.size) { chunker.begin_file() }
   chunker.finish()
-  while collect(edit chunker, bytes, edit pieces) {}
+  while collect(edit chunker, stream, edit pieces) {}
   pieces
 }
 
+// Pushes at most `size` more bytes, all from one file.
+fn push(edit chunker: Chunker, stream: Stream, size: Size) {
+  offset = chunker.push_offset()
+  if stream.file_starts.has(offset) { chunker.begin_file() }
+  end = stream.file_starts.first_where(start => start > offset) else stream.bytes.size
+  chunker.push(stream.bytes[offset..end].first_items(size))
+}
+
 // Takes a piece if one is ready, and checks it against the stream.
-fn collect(edit chunker: Chunker, bytes: [u8], edit pieces: List<Piece>) -> Bool {
+fn collect(edit chunker: Chunker, stream: Stream, edit pieces: List<Piece>) -> Bool {
   piece = chunker.next() else return false
-  expect chunker.piece_bytes() == bytes[piece.offset..piece.end()]
+  expect chunker.piece_bytes() == stream.bytes[piece.offset..piece.end()]
   pieces.push(piece)
   true
+}
+
+// Returns the sizes of the pieces that some files are cut into.
+pub fn sizes(settings: Settings, files: [List<u8>]) -> List<Int> {
+  cut(settings, stream_of(files)).map(piece => piece.size)
+}
+
+// Counts the bytes of `after` that a backup has to upload, if it has already stored `before`.
+pub fn new_bytes(settings: Settings, before: [List<u8>], after: [List<u8>]) -> Int {
+  stored = Set.of(contents(settings, stream_of(before)))
+  contents(settings, stream_of(after))
+    .filter(bytes => not stored.has(bytes))
+    .sum(bytes => bytes.size)
+}
+
+fn contents(settings: Settings, stream: Stream) -> List<List<u8>> {
+  cut(settings, stream).map(piece => copy stream.bytes[piece.offset..piece.end()])
 }

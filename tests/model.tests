@@ -5,10 +5,18 @@ import splitmix
 import ../chunker { Piece }
 import ../settings { Settings }
 
-pub fn pieces(settings: Settings, bytes: [u8]) -> List<Piece> {
+// Some bytes, and the offsets where their files begin. An empty file repeats an offset.
+pub data Stream { bytes: List<u8> = [], file_starts: List<Int> = [] }
+
+// Returns the end of the file that has the byte at `offset`.
+fn Stream.file_end(self, offset: Int) -> Int {
+  @file_starts.first_where(start => start > offset) else @bytes.size
+}
+
+pub fn pieces(settings: Settings, stream: Stream) -> List<Piece> {
   var found = List<Piece>(), start = 0
-  while start < bytes.size {
-    end = data_end(settings, bytes, start)
+  while start < stream.bytes.size {
+    end = data_end(settings, stream, start)
     found.push(Piece { offset: start, size: end - start })
     start = end
   }
@@ -16,11 +24,11 @@ pub fn pieces(settings: Settings, bytes: [u8]) -> List<Piece> {
   found
 }
 
-fn data_end(settings: Settings, bytes: [u8], start: Int) -> Int {
-  limit = min(bytes.size, start + settings.max_size)
-  (marks, fallbacks) = candidates(settings, bytes, start, limit)
+fn data_end(settings: Settings, stream: Stream, start: Int) -> Int {
+  limit = min(stream.file_end(start), start + settings.max_size)
+  (marks, fallbacks) = candidates(settings, stream.bytes, start, limit)
   if marks.first() is some(mark) { return mark }
-  if limit == bytes.size { return limit }
+  if limit == stream.file_end(start) { return limit }
   fallbacks.last() else limit
 }
 

@@ -2,7 +2,7 @@
 
 import random
 import ../settings { Settings }
-import ./client { any_settings, any_stream, cut, cut_unevenly, noise, small }
+import ./client { any_settings, any_stream, cut, cut_unevenly, new_bytes, noise, sizes, small }
 import ./model
 
 test "the pieces cover the stream, and each one fits" (seed: Int) {
@@ -14,7 +14,7 @@ test "the pieces cover the stream, and each one fits" (seed: Int) {
     end += piece.size
   }
 
-  expect end == stream.size
+  expect end == stream.bytes.size
 }
 
 test "the cuts are the model's, however the bytes are pushed" (seed: Int) {
@@ -26,30 +26,22 @@ test "the cuts are the model's, however the bytes are pushed" (seed: Int) {
   expect cut_unevenly(settings, stream, edit rng) == expected
 }
 
-test "an empty stream has no pieces" { expect cut(small, []).is_empty() }
+test "an empty stream has no pieces" { expect sizes(small, []).is_empty() }
 
 test "content with no marks or fallbacks is cut at the maximum" {
-  expect cut(small, List.filled(600, u8(7))).map(piece => piece.size) == [256, 256, 88]
-}
-
-// Counts the bytes of `after` that are in pieces which `before` doesn't have.
-fn new_bytes(settings: Settings, before: [u8], after: [u8]) -> Int {
-  stored = Set.of(cut(settings, before).map(piece => copy before[piece.offset..piece.end()]))
-  cut(settings, after)
-    .filter(piece => not stored.has(after[piece.offset..piece.end()]))
-    .sum(piece => piece.size)
+  expect sizes(small, [List.filled(600, u8(7))]) == [256, 256, 88]
 }
 
 test "inserting a byte changes only the pieces near it" {
   before = noise(each(1..6), 20_000)
   after = concat([before[..5000], "!", before[5000..]])
-  expect new_bytes(small, before, after) <= 3 * small.max_size
+  expect new_bytes(small, [before], [after]) <= 3 * small.max_size
 }
 
 test "fallbacks find the old cuts again when marks are rare" {
   // Over a third of these pieces reach the maximum with no mark.
   tight = Settings { ..small, average_size: 256 }
   before = noise(1, 50_000)
-  expect cut(tight, before).count(piece => piece.size == 256) < 15
-  expect new_bytes(tight, before, before[each(1, 50, 100)..]) <= 4 * tight.max_size
+  expect sizes(tight, [before]).count(size => size == 256) < 15
+  expect new_bytes(tight, [before], [copy before[each(1, 50, 100)..]]) <= 4 * tight.max_size
 }
