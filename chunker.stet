@@ -33,6 +33,7 @@ pub type Chunker {
   pending_start: Size = 0,
   // The offset of the first pending byte.
   offset: Int = 0,
+  is_file_start: Bool = true,  // Whether a file begins at `offset`.
   // The offsets where files begin, in order. The first `passed_files` are no longer after `offset`.
   file_starts: List<Int> = [],
   passed_files: Size = 0,
@@ -100,12 +101,19 @@ fn Chunker.pending_files(self) -> [Int] { @file_starts[@passed_files..] }
 fn Chunker.window(self) -> Window {
   bytes = @pending().first_items(cuts.window_size(@settings))
   file_count = @pending_files().partition_point(start => start < @offset + bytes.size)
-  Window { offset: @offset, bytes, file_starts: @pending_files()[..file_count] }
+  Window {
+    offset: @offset,
+    bytes,
+    is_file_start: @is_file_start,
+    file_starts: @pending_files()[..file_count],
+  }
 }
 
 // Moves past some of the pending bytes.
 fn Chunker.advance(edit self, size: Size) {
   @pending_start += size
   @offset += size
-  @passed_files += @pending_files().partition_point(start => start <= @offset)
+  file_count = @pending_files().partition_point(start => start <= @offset)
+  @is_file_start = @pending_files()[..file_count].last() == @offset
+  @passed_files += file_count
 }

@@ -1,9 +1,10 @@
-const fixed_size = Settings { min_size: 4, average_size: 4, max_size: 4 }
+const fixed_size = Settings { min_size: 4, average_size: 4, max_size: 4, tiny_file_size: 0 }
 
 test "sizes that are out of order are refused" {
   expect Chunker.new(default_settings()) succeeds
   expect Chunker.new(Settings { ..fixed_size, min_size: each(0, 5) }) fails :invalid
   expect Chunker.new(Settings { ..fixed_size, max_size: 3 }) fails :invalid
+  expect Chunker.new(Settings { ..fixed_size, tiny_file_size: 5 }) fails :invalid
 }
 
 test "a push after the end is refused, and loses nothing" {

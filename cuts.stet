@@ -9,13 +9,17 @@ pub data Window {
   // Where `bytes` begins in the stream.
   offset: Int,
   bytes: [u8],
+  // Whether the first byte is the first of a file.
+  is_file_start: Bool,
   // The offsets of the files that begin in `bytes` after its first byte, in order.
   file_starts: [Int],
 }
 
-// How many bytes a window has, unless the stream ends sooner. The extra one shows whether a file
-// ends just at the maximum.
-pub fn window_size(settings: ValidSettings) -> Size { Int(settings.max_size) + 1 }
+// How many bytes a window has, unless the stream ends sooner. The extra ones show whether a file
+// ends just at the maximum, and whether one that begins there is tiny.
+pub fn window_size(settings: ValidSettings) -> Size {
+  Int(settings.max_size) + max(settings.tiny_file_size, 1)
+}
 
 // Returns where in `bytes` one of the window's files ends, counting them from 0. The last one may
 // really go on, but the window is large enough that this makes no difference.
@@ -27,7 +31,28 @@ fn Window.file_end(self, index: Size) -> Size {
 pub fn first_cut(settings: ValidSettings, window: Window) -> Size {
   require not window.bytes.is_empty()
 
-  cut_file(settings, window.bytes[..window.file_end(0)])
+  file = window.bytes[..window.file_end(0)]
+  if window.is_file_start and file.size < settings.tiny_file_size {
+    return cut_group(settings, window)
+  }
+
+  cut_file(settings, file)
+}
+
+// Returns the size of a piece that begins with a tiny file. Tiny files are never split, so a mark
+// or a fallback counts as being at the end of the file that it's in.
+fn cut_group(settings: ValidSettings, window: Window) -> Size {
+  var search = Search.new(settings), size: Size = 0, fallback: Size? = none
+  for index in 0..=window.file_starts.size {
+    end = window.file_end(index)
+    if end - size >= settings.tiny_file_size { break }
+    if end > settings.max_size { return fallback else size }
+    if search.find_mark(window.bytes[..end]) is not none { return end }
+    if search.fallback is some(place) and place > size { fallback = end }
+    size = end
+  }
+
+  size
 }
 
 // Returns the size of the first piece of what's left of a file.

@@ -1,7 +1,7 @@
 import random
 import ./settings { Settings }
 
-const sizes = Settings { min_size: 100, average_size: 300, max_size: 1000 }
+const sizes = Settings { min_size: 100, average_size: 300, max_size: 100_000 }
 
 fn noise(seed: Int, size: Size) -> List<u8> {
   var rng = random.new(seed)

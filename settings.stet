@@ -1,6 +1,8 @@
 // The sizes that decide where a stream is cut. Changing any of them moves the cuts.
 
-// All sizes are in bytes, and they have to be in order: 1 <= min_size <= average_size <= max_size.
+// All sizes are in bytes, and they have to be in order:
+//   1 <= min_size <= average_size <= max_size
+//   tiny_file_size <= max_size
 pub data Settings {
   // The checksum never cuts a piece shorter than this.
   min_size: u32 = 16 * 1024,
@@ -8,8 +10,12 @@ pub data Settings {
   average_size: u32 = 64 * 1024,
   // No data piece is longer than this.
   max_size: u32 = 256 * 1024,
+  // Files that are shorter than this are *tiny*, and are grouped. With 0, none are.
+  tiny_file_size: u32 = 16 * 1024,
 }
 
-pub fn Settings.is_valid(self) -> Bool { 1 <= @min_size <= @average_size <= @max_size }
+pub fn Settings.is_valid(self) -> Bool {
+  1 <= @min_size <= @average_size <= @max_size and @tiny_file_size <= @max_size
+}
 
 pub type ValidSettings = Settings where it.is_valid()

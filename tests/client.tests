@@ -5,7 +5,7 @@ import ../chunker { Chunker, Piece }
 import ../settings { Settings }
 import ./model { Stream }
 
-pub const small = Settings { min_size: 64, average_size: 128, max_size: 256 }
+pub const small = Settings { min_size: 64, average_size: 128, max_size: 256, tiny_file_size: 64 }
 
 pub fn noise(seed: Int, size: Size) -> List<u8> {
   var rng = random.new(seed)
@@ -18,7 +18,12 @@ pub fn any_settings(edit rng: random.Rng) -> Settings {
   min_size = 1 + rng.below(scale)
   average_size = min_size + rng.below(2 * scale)
   max_size = average_size + rng.below(2 * scale)
-  Settings { min_size: u32(min_size), average_size: u32(average_size), max_size: u32(max_size) }
+  Settings {
+    min_size: u32(min_size),
+    average_size: u32(average_size),
+    max_size: u32(max_size),
+    tiny_file_size: u32(rng.between(0, max_size)),
+  }
 }
 
 pub fn stream_of(files: [List<u8>]) -> Stream {
@@ -33,7 +38,13 @@ pub fn stream_of(files: [List<u8>]) -> Stream {
 
 // Makes files out of noise and runs of one byte, often with sizes that are close to a setting.
 pub fn any_stream(edit rng: random.Rng, settings: Settings) -> Stream {
-  limits = [1, settings.min_size, settings.max_size]
+  limits = [
+    1,
+    settings.tiny_file_size / 2,
+    settings.tiny_file_size,
+    settings.min_size,
+    settings.max_size,
+  ]
   boundary_chance = rng.float()
   var stream = Stream {}
   for _ in 0..rng.below(40) {

@@ -18,3 +18,28 @@ test "empty files change nothing" {
   file = noise(1, 500)
   expect sizes(small, [[], file, [], [], file, []]) == sizes(small, [file, file])
 }
+
+fn tiny_files(count: Size) -> List<List<u8>> { List.filled_by(count, seed => noise(seed, 10)) }
+
+test "tiny files are grouped, and never split" {
+  groups = sizes(small, tiny_files(1000))
+  expect groups.all(size => size % 10 == 0)
+  expect 110 <= 10_000 / groups.size <= 150
+}
+
+test "a tiny file doesn't join a large file, or the last piece of one" {
+  large = List.filled(260, u8(7))
+  expect sizes(small, [noise(1, 10), large, noise(2, 10), noise(3, 10)]) == [10, 256, 4, 20]
+}
+
+test "a file is tiny only below the setting" {
+  expect sizes(small, [List.filled(63, u8(7)), [1]]) == [64]
+  expect sizes(small, [List.filled(64, u8(7)), [1]]) == [64, 1]
+}
+
+test "removing a tiny file changes only the groups near it" {
+  before = tiny_files(1000)
+  var after = copy before
+  after.remove(each(0, 17, 500))
+  expect new_bytes(small, before, after) <= 3 * small.max_size
+}

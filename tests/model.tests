@@ -13,15 +13,38 @@ fn Stream.file_end(self, offset: Int) -> Int {
   @file_starts.first_where(start => start > offset) else @bytes.size
 }
 
+fn Stream.is_in_tiny_file(self, settings: Settings, offset: Int) -> Bool {
+  file_start = @file_starts.last_where(start => start <= offset) else 0
+  offset < @bytes.size and @file_end(offset) - file_start < settings.tiny_file_size
+}
+
 pub fn pieces(settings: Settings, stream: Stream) -> List<Piece> {
   var found = List<Piece>(), start = 0
   while start < stream.bytes.size {
-    end = data_end(settings, stream, start)
+    end = if stream.is_in_tiny_file(settings, start) {
+      group_end(settings, stream, start)
+    } else {
+      data_end(settings, stream, start)
+    }
+
     found.push(Piece { offset: start, size: end - start })
     start = end
   }
 
   found
+}
+
+fn group_end(settings: Settings, stream: Stream, start: Int) -> Int {
+  var limit = start
+  while stream.is_in_tiny_file(settings, limit)
+      and stream.file_end(limit) <= start + settings.max_size {
+    limit = stream.file_end(limit)
+  }
+
+  (marks, fallbacks) = candidates(settings, stream.bytes, start, limit)
+  if marks.first() is some(mark) { return stream.file_end(mark - 1) }
+  if not stream.is_in_tiny_file(settings, limit) { return limit }
+  stream.file_end((fallbacks.last() else limit) - 1)
 }
 
 fn data_end(settings: Settings, stream: Stream, start: Int) -> Int {
