@@ -6,8 +6,16 @@
 
 import ./cuts { Window }
 import ./settings { Settings, ValidSettings }
+import ./zeros
+
+pub type Kind =
+  // `piece_bytes` has the piece's bytes.
+  | data
+  // The piece is `size` zero bytes, and may be of any length.
+  | zeros
 
 pub data Piece {
+  kind: Kind,
   // Where the piece begins in the stream.
   offset: Int,
   size: Int,
@@ -34,6 +42,8 @@ pub type Chunker {
   // The offset of the first pending byte.
   offset: Int = 0,
   is_file_start: Bool = true,  // Whether a file begins at `offset`.
+  // How many zeros just before `offset` belong to a long run that hasn't ended yet.
+  zero_count: Int = 0,
   // The offsets where files begin, in order. The first `passed_files` are no longer after `offset`.
   file_starts: List<Int> = [],
   passed_files: Size = 0,
@@ -82,16 +92,19 @@ export fn Chunker.finish(edit self) { @is_finished = true }
 // over.
 export fn Chunker.next(edit self) -> Piece? {
   @piece_start = @pending_start
+  if @zero_count > 0 { return @next_zeros() }
+
   needed = if @is_finished { 1 } else { cuts.window_size(@settings) }
   if @pending().size < needed { return none }
 
-  size = cuts.first_cut(@settings, @window())
+  :data(size) = cuts.first_cut(@settings, @window()) else return @next_zeros()
   @advance(size)
-  Piece { offset: @offset - size, size }
+  Piece { kind: :data, offset: @offset - size, size }
 }
 
-// Returns the bytes of the piece that the latest call of `next` returned. They're borrowed from the
-// chunker, so use them before any call that changes it.
+// Returns the bytes of the data piece that the latest call of `next` returned, or no bytes if it
+// didn't return one. They're borrowed from the chunker, so use them before any call that changes
+// it.
 export fn Chunker.piece_bytes(self) -> [u8] { @buffer[@piece_start..@pending_start] }
 
 fn Chunker.pending(self) -> [u8] { @buffer[@pending_start..] }
@@ -107,6 +120,23 @@ fn Chunker.window(self) -> Window {
     is_file_start: @is_file_start,
     file_starts: @pending_files()[..file_count],
   }
+}
+
+// Counts the zeros of a long run in place of keeping them, and returns the run once it has ended.
+fn Chunker.next_zeros(edit self) -> Piece? {
+  file_end = @pending_files().first() else @push_offset()
+  count = zeros.count_leading(@pending()[..file_end - @offset])
+  has_ended = count < @pending().size or @is_finished
+
+  // Until then one zero stays pending, so that `begin_file` can still end the run after it.
+  counted = if has_ended { count } else { max(count - 1, 0) }
+  if counted > 0 { @advance(counted) }
+  @piece_start = @pending_start
+  @zero_count += counted
+  if not has_ended { return none }
+
+  size = replace(edit @zero_count, 0)
+  Piece { kind: :zeros, offset: @offset - size, size }
 }
 
 // Moves past some of the pending bytes.

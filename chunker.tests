@@ -1,10 +1,17 @@
-const fixed_size = Settings { min_size: 4, average_size: 4, max_size: 4, tiny_file_size: 0 }
+const fixed_size = Settings {
+  min_size: 4,
+  average_size: 4,
+  max_size: 4,
+  tiny_file_size: 0,
+  min_zero_run: 1,
+}
 
 test "sizes that are out of order are refused" {
   expect Chunker.new(default_settings()) succeeds
   expect Chunker.new(Settings { ..fixed_size, min_size: each(0, 5) }) fails :invalid
   expect Chunker.new(Settings { ..fixed_size, max_size: 3 }) fails :invalid
-  expect Chunker.new(Settings { ..fixed_size, tiny_file_size: 5 }) fails :invalid
+  expect Chunker.new(Settings { ..fixed_size, tiny_file_size: 2 }) fails :invalid
+  expect Chunker.new(Settings { ..fixed_size, min_zero_run: each(0, 5) }) fails :invalid
 }
 
 test "a push after the end is refused, and loses nothing" {
@@ -12,7 +19,8 @@ test "a push after the end is refused, and loses nothing" {
   chunker.push("abc")
   chunker.finish()
   expect chunker.push("d") fails :finished
-  expect chunker.next() == Piece { offset: 0, size: 3 } and chunker.piece_bytes() == "abc"
+  expect chunker.next() == Piece { kind: :data, offset: 0, size: 3 }
+    and chunker.piece_bytes() == "abc"
   expect chunker.next() is none
 }
 
@@ -21,14 +29,16 @@ test "a stream can reach the last offset, but not pass it" {
   expect chunker.push("abcd") fails :too_long
   chunker.push("abc")
   chunker.finish()
-  expect chunker.next() == Piece { offset: Int.max_value() - 3, size: 3 }
+  expect chunker.next() == Piece { kind: :data, offset: Int.max_value() - 3, size: 3 }
 }
 
 test "the buffer stays small if the pieces are collected" {
+  has_files = each(true, false)
+  bytes = each("abc", "\0\0\0")
   var chunker = Chunker.new(fixed_size)
   for _ in 0..1000 {
-    chunker.begin_file()
-    chunker.push("abc")
+    if has_files { chunker.begin_file() }
+    chunker.push(bytes)
     while chunker.next() is not none {}
     expect chunker.buffer.size <= 2 * cuts.window_size(fixed_size) + 3
     expect chunker.file_starts.size <= 5

@@ -4,6 +4,7 @@
 
 import ./marks { Search }
 import ./settings { ValidSettings }
+import ./zeros
 
 pub data Window {
   // Where `bytes` begins in the stream.
@@ -15,10 +16,16 @@ pub data Window {
   file_starts: [Int],
 }
 
-// How many bytes a window has, unless the stream ends sooner. The extra ones show whether a file
-// ends just at the maximum, and whether one that begins there is tiny.
+pub type Cut =
+  // A data piece of this size.
+  | data(Size)
+  // A long run of zeros, which may go on past the window.
+  | zero_run
+
+// How many bytes a window has, unless the stream ends sooner. That's enough to see whether a long
+// run of zeros or a tiny file begins at any place where the piece could end.
 pub fn window_size(settings: ValidSettings) -> Size {
-  Int(settings.max_size) + max(settings.tiny_file_size, 1)
+  Int(settings.max_size) + settings.min_zero_run
 }
 
 // Returns where in `bytes` one of the window's files ends, counting them from 0. The last one may
@@ -27,13 +34,13 @@ fn Window.file_end(self, index: Size) -> Size {
   if @file_starts.get(index) is some(start) { start - @offset } else { @bytes.size }
 }
 
-// Returns the size of the window's first piece.
-pub fn first_cut(settings: ValidSettings, window: Window) -> Size {
+// Chooses the window's first piece.
+pub fn first_cut(settings: ValidSettings, window: Window) -> Cut {
   require not window.bytes.is_empty()
 
   file = window.bytes[..window.file_end(0)]
   if window.is_file_start and file.size < settings.tiny_file_size {
-    return cut_group(settings, window)
+    return :data(group_size(settings, window))
   }
 
   cut_file(settings, file)
@@ -41,7 +48,7 @@ pub fn first_cut(settings: ValidSettings, window: Window) -> Size {
 
 // Returns the size of a piece that begins with a tiny file. Tiny files are never split, so a mark
 // or a fallback counts as being at the end of the file that it's in.
-fn cut_group(settings: ValidSettings, window: Window) -> Size {
+fn group_size(settings: ValidSettings, window: Window) -> Size {
   var search = Search.new(settings), size: Size = 0, fallback: Size? = none
   for index in 0..=window.file_starts.size {
     end = window.file_end(index)
@@ -55,10 +62,24 @@ fn cut_group(settings: ValidSettings, window: Window) -> Size {
   size
 }
 
-// Returns the size of the first piece of what's left of a file.
-fn cut_file(settings: ValidSettings, file: [u8]) -> Size {
+// Chooses the first piece of what's left of a file.
+fn cut_file(settings: ValidSettings, file: [u8]) -> Cut {
   limit = min(file.size, settings.max_size)
-  var search = Search.new(settings)
-  if search.find_mark(file[..limit]) is some(mark) { return mark }
-  if limit == file.size { limit } else { search.fallback else limit }
+  var search = Search.new(settings), searched: Size = 0
+
+  // Marks and zeros are looked for in turns, so that neither search goes far past the piece's end.
+  while searched < limit {
+    stage_end = min(searched + settings.average_size + settings.min_zero_run, limit)
+    stage = file.first_items(stage_end + settings.min_zero_run)[searched..]
+    if zeros.find_run(stage, settings.min_zero_run) is some(start) {
+      run_start = searched + start
+      if run_start == 0 { return :zero_run }
+      return :data(search.find_mark(file[..run_start]) else run_start)
+    }
+
+    if search.find_mark(file[..stage_end]) is some(mark) { return :data(mark) }
+    searched = stage_end
+  }
+
+  :data(if limit == file.size { limit } else { search.fallback else limit })
 }

@@ -5,7 +5,13 @@ import ../chunker { Chunker, Piece }
 import ../settings { Settings }
 import ./model { Stream }
 
-pub const small = Settings { min_size: 64, average_size: 128, max_size: 256, tiny_file_size: 64 }
+pub const small = Settings {
+  min_size: 64,
+  average_size: 128,
+  max_size: 256,
+  tiny_file_size: 64,
+  min_zero_run: 100,
+}
 
 pub fn noise(seed: Int, size: Size) -> List<u8> {
   var rng = random.new(seed)
@@ -18,11 +24,13 @@ pub fn any_settings(edit rng: random.Rng) -> Settings {
   min_size = 1 + rng.below(scale)
   average_size = min_size + rng.below(2 * scale)
   max_size = average_size + rng.below(2 * scale)
+  min_zero_run = rng.between(1, max_size)
   Settings {
     min_size: u32(min_size),
     average_size: u32(average_size),
     max_size: u32(max_size),
-    tiny_file_size: u32(rng.between(0, max_size)),
+    tiny_file_size: u32(rng.between(0, min_zero_run)),
+    min_zero_run: u32(min_zero_run),
   }
 }
 
@@ -42,6 +50,7 @@ pub fn any_stream(edit rng: random.Rng, settings: Settings) -> Stream {
     1,
     settings.tiny_file_size / 2,
     settings.tiny_file_size,
+    settings.min_zero_run,
     settings.min_size,
     settings.max_size,
   ]
@@ -56,10 +65,10 @@ pub fn any_stream(edit rng: random.Rng, settings: Settings) -> Stream {
       rng.between(0, 2 * limit)
     }
 
-    if rng.chance(0.7) {
+    if rng.chance(0.5) {
       stream.bytes.extend(rng.bytes(size))
     } else {
-      stream.bytes.grow_by(size, u8(rng.below(3)))
+      stream.bytes.grow_by(size, if rng.chance(0.7) { 0 } else { u8(rng.below(256)) })
     }
   }
 
@@ -101,7 +110,12 @@ fn push(edit chunker: Chunker, stream: Stream, size: Size) {
 // Takes a piece if one is ready, and checks it against the stream.
 fn collect(edit chunker: Chunker, stream: Stream, edit pieces: List<Piece>) -> Bool {
   piece = chunker.next() else return false
-  expect chunker.piece_bytes() == stream.bytes[piece.offset..piece.end()]
+  original = stream.bytes[piece.offset..piece.end()]
+  match piece.kind {
+    :data => expect chunker.piece_bytes() == original
+    :zeros => expect chunker.piece_bytes().is_empty() and original.all(byte => byte == 0)
+  }
+
   pieces.push(piece)
   true
 }
@@ -120,5 +134,7 @@ pub fn new_bytes(settings: Settings, before: [List<u8>], after: [List<u8>]) -> I
 }
 
 fn contents(settings: Settings, stream: Stream) -> List<List<u8>> {
-  cut(settings, stream).map(piece => copy stream.bytes[piece.offset..piece.end()])
+  cut(settings, stream)
+    .filter(piece => piece.kind is :data)
+    .map(piece => copy stream.bytes[piece.offset..piece.end()])
 }

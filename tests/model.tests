@@ -18,16 +18,30 @@ fn Stream.is_in_tiny_file(self, settings: Settings, offset: Int) -> Bool {
   offset < @bytes.size and @file_end(offset) - file_start < settings.tiny_file_size
 }
 
+// Counts the zeros from `offset` on, as far as the end of their file.
+fn Stream.zeros_at(self, offset: Int) -> Int {
+  rest = @bytes[offset..@file_end(offset)]
+  rest.find_where(byte => byte != 0) else rest.size
+}
+
 pub fn pieces(settings: Settings, stream: Stream) -> List<Piece> {
   var found = List<Piece>(), start = 0
   while start < stream.bytes.size {
-    end = if stream.is_in_tiny_file(settings, start) {
+    is_run = stream.zeros_at(start) >= settings.min_zero_run
+    end = if is_run {
+      start + stream.zeros_at(start)
+    } else if stream.is_in_tiny_file(settings, start) {
       group_end(settings, stream, start)
     } else {
       data_end(settings, stream, start)
     }
 
-    found.push(Piece { offset: start, size: end - start })
+    found.push(Piece {
+      kind: if is_run { :zeros } else { :data },
+      offset: start,
+      size: end - start,
+    })
+
     start = end
   }
 
@@ -48,11 +62,19 @@ fn group_end(settings: Settings, stream: Stream, start: Int) -> Int {
 }
 
 fn data_end(settings: Settings, stream: Stream, start: Int) -> Int {
-  limit = min(stream.file_end(start), start + settings.max_size)
+  var limit = start
+  while limit < start + settings.max_size and not must_end(settings, stream, start, limit) {
+    limit += 1
+  }
+
   (marks, fallbacks) = candidates(settings, stream.bytes, start, limit)
   if marks.first() is some(mark) { return mark }
-  if limit == stream.file_end(start) { return limit }
+  if must_end(settings, stream, start, limit) { return limit }
   fallbacks.last() else limit
+}
+
+fn must_end(settings: Settings, stream: Stream, start: Int, place: Int) -> Bool {
+  place == stream.file_end(start) or stream.zeros_at(place) >= settings.min_zero_run
 }
 
 // Lists the marks and the fallbacks for a piece that begins at `start`, up to `limit`.

@@ -10,7 +10,8 @@ test "the pieces cover the stream, and each one fits" (seed: Int) {
   settings = any_settings(edit rng)
   stream = any_stream(edit rng, settings)
   for piece in cut_unevenly(settings, stream, edit rng) {
-    expect piece.offset == end and 1 <= piece.size <= settings.max_size
+    expect piece.offset == end and piece.size >= 1
+    expect piece.kind is :zeros or piece.size <= settings.max_size
     end += piece.size
   }
 
