@@ -4,8 +4,9 @@
 // returns none. At the end of the stream, call `finish`, and collect the last pieces in the same
 // way.
 
+import ./checkpoints { CheckpointProblem, Progress, checkpoint_size }
 import ./cuts { Window }
-import ./settings { Settings, ValidSettings }
+import ./settings { Settings }
 import ./zeros
 
 pub type Kind =
@@ -33,18 +34,15 @@ pub type PushProblem =
   | too_long
 
 pub type Chunker {
-  settings: ValidSettings,
+  // Its offset is that of the first pending byte.
+  progress: Progress,
   // This has three parts: bytes that are done with, then the latest piece's, and then the *pending*
   // bytes, which aren't yet in any piece.
   buffer: List<u8> = [],
   piece_start: Size = 0,
   pending_start: Size = 0,
-  // The offset of the first pending byte.
-  offset: Int = 0,
-  is_file_start: Bool = true,  // Whether a file begins at `offset`.
-  // How many zeros just before `offset` belong to a long run that hasn't ended yet.
-  zero_count: Int = 0,
-  // The offsets where files begin, in order. The first `passed_files` are no longer after `offset`.
+  // The offsets where files begin, in order. The first `passed_files` aren't after the first
+  // pending byte.
   file_starts: List<Int> = [],
   passed_files: Size = 0,
   is_finished: Bool = false,
@@ -55,14 +53,25 @@ export fn default_settings() -> Settings { Settings {} }
 // Begins a stream.
 export fn Chunker.new(settings: Settings) -> Chunker fails SettingsProblem {
   if not settings.is_valid() { fail :invalid }
-  Chunker { settings }
+  Chunker { progress: Progress { settings } }
 }
 
-// Returns the offset in the stream of the next byte to push.
-export fn Chunker.push_offset(self) -> Int { @offset + @pending().size }
+// Takes up an interrupted stream, with the settings that it had. Push the same stream again, from
+// `push_offset` on, and `next` returns the pieces that it hadn't returned before the checkpoint.
+export fn Chunker.resume(checkpoint: [u8]) -> Chunker fails CheckpointProblem {
+  Chunker { progress: checkpoints.decode(checkpoint) }
+}
 
-// Says that the next byte to be pushed is the first of a file. The stream's first byte always is.
-// Saying so twice does nothing more, so an empty file has no effect on the cuts.
+// Returns a checkpoint for the place after the last piece that `next` returned. It can be made at
+// any time, but save it only once all of those pieces are safely stored.
+export fn Chunker.checkpoint(self) -> [u8; checkpoint_size] { checkpoints.encode(@progress) }
+
+// Returns the offset in the stream of the next byte to push.
+export fn Chunker.push_offset(self) -> Int { @progress.offset + @pending().size }
+
+// Says that the next byte to be pushed is the first of a file. Saying so twice does nothing more,
+// so an empty file has no effect on the cuts. It's ignored before the first push: a new stream
+// always begins with a file, and a checkpoint knows whether its place does.
 export fn Chunker.begin_file(edit self) {
   if @pending().is_empty() or @file_starts.last() == @push_offset() { return }
   @file_starts.push(@push_offset())
@@ -86,20 +95,23 @@ export fn Chunker.push(edit self, bytes: [u8]) fails PushProblem {
 }
 
 // Ends the stream, so that `next` can return the pieces that it was holding back.
-export fn Chunker.finish(edit self) { @is_finished = true }
+export fn Chunker.finish(edit self) {
+  @begin_file()  // This makes the last checkpoint the same whether or not an empty file came last.
+  @is_finished = true
+}
 
 // Returns the next piece. If it returns none, push more bytes, or after `finish`, the stream is
 // over.
 export fn Chunker.next(edit self) -> Piece? {
   @piece_start = @pending_start
-  if @zero_count > 0 { return @next_zeros() }
+  if @progress.zero_count > 0 { return @next_zeros() }
 
-  needed = if @is_finished { 1 } else { cuts.window_size(@settings) }
+  needed = if @is_finished { 1 } else { cuts.window_size(@progress.settings) }
   if @pending().size < needed { return none }
 
-  :data(size) = cuts.first_cut(@settings, @window()) else return @next_zeros()
+  :data(size) = cuts.first_cut(@progress.settings, @window()) else return @next_zeros()
   @advance(size)
-  Piece { kind: :data, offset: @offset - size, size }
+  Piece { kind: :data, offset: @progress.offset - size, size }
 }
 
 // Returns the bytes of the data piece that the latest call of `next` returned, or no bytes if it
@@ -112,12 +124,12 @@ fn Chunker.pending(self) -> [u8] { @buffer[@pending_start..] }
 fn Chunker.pending_files(self) -> [Int] { @file_starts[@passed_files..] }
 
 fn Chunker.window(self) -> Window {
-  bytes = @pending().first_items(cuts.window_size(@settings))
-  file_count = @pending_files().partition_point(start => start < @offset + bytes.size)
+  bytes = @pending().first_items(cuts.window_size(@progress.settings))
+  file_count = @pending_files().partition_point(start => start < @progress.offset + bytes.size)
   Window {
-    offset: @offset,
+    offset: @progress.offset,
     bytes,
-    is_file_start: @is_file_start,
+    is_file_start: @progress.is_file_start,
     file_starts: @pending_files()[..file_count],
   }
 }
@@ -125,25 +137,25 @@ fn Chunker.window(self) -> Window {
 // Counts the zeros of a long run in place of keeping them, and returns the run once it has ended.
 fn Chunker.next_zeros(edit self) -> Piece? {
   file_end = @pending_files().first() else @push_offset()
-  count = zeros.count_leading(@pending()[..file_end - @offset])
+  count = zeros.count_leading(@pending()[..file_end - @progress.offset])
   has_ended = count < @pending().size or @is_finished
 
   // Until then one zero stays pending, so that `begin_file` can still end the run after it.
   counted = if has_ended { count } else { max(count - 1, 0) }
   if counted > 0 { @advance(counted) }
   @piece_start = @pending_start
-  @zero_count += counted
+  @progress.zero_count += counted
   if not has_ended { return none }
 
-  size = replace(edit @zero_count, 0)
-  Piece { kind: :zeros, offset: @offset - size, size }
+  size = replace(edit @progress.zero_count, 0)
+  Piece { kind: :zeros, offset: @progress.offset - size, size }
 }
 
 // Moves past some of the pending bytes.
 fn Chunker.advance(edit self, size: Size) {
   @pending_start += size
-  @offset += size
-  file_count = @pending_files().partition_point(start => start <= @offset)
-  @is_file_start = @pending_files()[..file_count].last() == @offset
+  @progress.offset += size
+  file_count = @pending_files().partition_point(start => start <= @progress.offset)
+  @progress.is_file_start = @pending_files()[..file_count].last() == @progress.offset
   @passed_files += file_count
 }

@@ -25,7 +25,7 @@ test "a push after the end is refused, and loses nothing" {
 }
 
 test "a stream can reach the last offset, but not pass it" {
-  var chunker = Chunker { settings: fixed_size, offset: Int.max_value() - 3 }
+  var chunker = Chunker { progress: Progress { settings: fixed_size, offset: Int.max_value() - 3 } }
   expect chunker.push("abcd") fails :too_long
   chunker.push("abc")
   chunker.finish()

@@ -100,7 +100,7 @@ pub fn cut_unevenly(settings: Settings, stream: Stream, edit rng: random.Rng) ->
 }
 
 // Pushes at most `size` more bytes, all from one file.
-fn push(edit chunker: Chunker, stream: Stream, size: Size) {
+pub fn push(edit chunker: Chunker, stream: Stream, size: Size) {
   offset = chunker.push_offset()
   if stream.file_starts.has(offset) { chunker.begin_file() }
   end = stream.file_starts.first_where(start => start > offset) else stream.bytes.size
@@ -108,7 +108,7 @@ fn push(edit chunker: Chunker, stream: Stream, size: Size) {
 }
 
 // Takes a piece if one is ready, and checks it against the stream.
-fn collect(edit chunker: Chunker, stream: Stream, edit pieces: List<Piece>) -> Bool {
+pub fn collect(edit chunker: Chunker, stream: Stream, edit pieces: List<Piece>) -> Bool {
   piece = chunker.next() else return false
   original = stream.bytes[piece.offset..piece.end()]
   match piece.kind {

@@ -1,0 +1,59 @@
+// Resuming from checkpoints.
+
+import random
+import ../chunker { Chunker, Piece }
+import ./client { any_settings, any_stream, collect, cut, noise, push, small, stream_of }
+
+test "a backup that's interrupted again and again has the same cuts" (seed: Int) {
+  var rng = random.new(seed)
+  settings = any_settings(edit rng)
+  stream = any_stream(edit rng, settings)
+  var chunker = Chunker.new(settings), pieces = List<Piece>()
+  var saved = chunker.checkpoint(), saved_count = 0, interruptions = 0
+  var is_finished = false
+  loop {
+    if interruptions < 20 and rng.chance(0.05) {
+      chunker = Chunker.resume(saved)
+      pieces.truncate(saved_count)
+      (interruptions, is_finished) = (interruptions + 1, false)
+    } else if rng.chance(0.3) {
+      (saved, saved_count) = (chunker.checkpoint(), pieces.size)
+    } else if not collect(edit chunker, stream, edit pieces) {
+      if is_finished { break }
+      push(edit chunker, stream, rng.between(0, settings.max_size))
+      is_finished = chunker.push_offset() == stream.bytes.size
+      if is_finished { chunker.finish() }
+    }
+  }
+
+  expect pieces == cut(settings, stream)
+}
+
+test "a checkpoint knows whether it's at the start of a file, whatever the client says" {
+  // The first checkpoint is before a file's short last piece, and the second is before a group.
+  stream = stream_of([List.filled(260, u8(7)), noise(1, 10), noise(2, 10)])
+  done_count = each(1, 2)
+  var first = Chunker.new(small), pieces = List<Piece>()
+  while first.push_offset() < stream.bytes.size { push(edit first, stream, 1000) }
+  first.finish()
+  for _ in 0..done_count { expect collect(edit first, stream, edit pieces) }
+
+  var second = Chunker.resume(first.checkpoint())
+  if each(true, false) { second.begin_file() }
+  second.push([stream.bytes[second.push_offset()]])
+  while second.push_offset() < stream.bytes.size { push(edit second, stream, 1000) }
+  second.finish()
+  while collect(edit second, stream, edit pieces) {}
+  expect pieces.map(piece => piece.size) == [256, 4, 20]
+}
+
+test "a checkpoint in a long run of zeros doesn't go back to the run's start" {
+  var first = Chunker.new(small)
+  first.push(List.filled(5000, u8(0)))
+  expect first.next() is none
+
+  var second = Chunker.resume(first.checkpoint())
+  expect second.push_offset() == 4999
+  second.push([0, 0, 1])
+  expect second.next() == Piece { kind: :zeros, offset: 0, size: 5001 }
+}
