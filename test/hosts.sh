@@ -1,0 +1,9 @@
+#!/bin/sh
+# Builds the library for C, and runs its callers. It runs in the package's folder.
+set -eu
+
+stet build --lib c chunker.stet -o dist/c
+compile() { cc -O2 -Wall -Wextra -Werror -iquote dist/c "hosts/c/$1.c" dist/c/libchunker.a -o "dist/$1"; }
+
+compile pieces
+sh hosts/c/test_pieces.sh dist/pieces
