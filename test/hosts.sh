@@ -7,3 +7,6 @@ compile() { cc -O2 -Wall -Wextra -Werror -iquote dist/c "hosts/c/$1.c" dist/c/li
 
 compile pieces
 sh hosts/c/test_pieces.sh dist/pieces
+
+compile large
+dist/large
