@@ -51,8 +51,7 @@ pub fn Search.new(settings: ValidSettings) -> Search {
 // piece from its first byte, so a caller can search in stages by passing more of it.
 pub fn Search.find_mark(edit self, piece: [u8]) -> Size? {
   while @position < piece.size {
-    @checksum = roll(@checksum, piece[@position])
-    @position += 1
+    @position += roll_until_low(edit @checksum, piece[@position..], @fallback_limit)
     if @position >= @min_size and @checksum <= @fallback_limit {
       if @checksum <= @mark_limit { return @position }
       @fallback = @position
@@ -60,4 +59,38 @@ pub fn Search.find_mark(edit self, piece: [u8]) -> Size? {
   }
 
   none
+}
+
+// Adds bytes to the checksum until it's at most `limit`, or they run out, and returns how many it
+// added. Nearly all of the library's time is spent here.
+fn roll_until_low(edit checksum: u64, bytes: [u8], limit: u64) -> Size {
+  var sum = checksum, at: Size = 0
+  while at + 16 <= bytes.size {
+    block = bytes[at..at + 16]
+    for k in 0..16 by 2 {
+      // Both sums come straight from the old one, so the processor can work on them together.
+      halfway = roll(sum, block[k])
+      sum = (sum <<% 2) +% roll(gear[block[k]], block[k + 1])
+      if halfway <= limit {
+        checksum = halfway
+        return at + k + 1
+      }
+
+      if sum <= limit {
+        checksum = sum
+        return at + k + 2
+      }
+    }
+
+    at += 16
+  }
+
+  while at < bytes.size {
+    sum = roll(sum, bytes[at])
+    at += 1
+    if sum <= limit { break }
+  }
+
+  checksum = sum
+  at
 }

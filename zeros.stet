@@ -1,9 +1,19 @@
 // Finds runs of zero bytes.
 
+const block_size = 64
+
+inline fn is_zero_block(bytes: [u8], at: Size) -> Bool {
+  require at + block_size <= bytes.size
+
+  var bits: u64 = 0
+  for k in 0..block_size by 8 { bits |= bytes.load_le64(at + k) }
+  bits == 0
+}
+
 // Counts the zeros that the bytes begin with.
 pub fn count_leading(bytes: [u8]) -> Size {
   var count: Size = 0
-  while count + 8 <= bytes.size and bytes.load_le64(count) == 0 { count += 8 }
+  while count + block_size <= bytes.size and is_zero_block(bytes, count) { count += block_size }
   while count < bytes.size and bytes[count] == 0 { count += 1 }
   count
 }
@@ -11,7 +21,7 @@ pub fn count_leading(bytes: [u8]) -> Size {
 // Returns where the zeros that the bytes end with begin.
 fn trailing_start(bytes: [u8]) -> Size {
   var start = bytes.size
-  while start >= 8 and bytes.load_le64(start - 8) == 0 { start -= 8 }
+  while start >= block_size and is_zero_block(bytes, start - block_size) { start -= block_size }
   while start > 0 and bytes[start - 1] == 0 { start -= 1 }
   start
 }
