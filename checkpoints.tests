@@ -41,5 +41,6 @@ test "impossible values are refused, even with the right CRC" {
   expect decode(forged(1, 2)) fails :damaged
   expect decode(forged(5, 1)) fails :damaged      // The minimum is above the maximum.
   expect decode(forged(29, 0x80)) fails :damaged  // The offset is negative.
+  expect decode(forged(37, 0x80)) fails :damaged  // So is the count of zeros.
   expect decode(forged(36, 1)) fails :damaged     // There are more zeros than bytes.
 }

@@ -4,6 +4,8 @@
 // returns none. At the end of the stream, call `finish`, and collect the last pieces in the same
 // way.
 
+must only panic explicitly
+
 import ./checkpoints { CheckpointProblem, Progress, checkpoint_size }
 import ./cuts { Window }
 import ./settings { Settings }
@@ -21,8 +23,6 @@ pub data Piece {
   offset: Int,
   size: Int,
 }
-
-pub fn Piece.end(self) -> Int { @offset + @size }
 
 // The sizes don't keep the order that Settings describes.
 pub type SettingsProblem = invalid
@@ -47,11 +47,31 @@ pub type Chunker {
   passed_files: Size = 0,
   is_finished: Bool = false,
 }
+  claim @piece_start <= @pending_start <= @buffer.size and @passed_files <= @file_starts.size
+  claim @progress.offset + @buffer.size - @pending_start <= Int.max_value()
+  claim every i in @passed_files..@file_starts.size {
+    @progress.offset < @file_starts[i] <= @progress.offset + @buffer.size - @pending_start
+  }
+  claim every i in 0..@file_starts.size {
+    every j in i + 1..@file_starts.size { @file_starts[i] < @file_starts[j] }
+  }
+  claim every i in 0..@passed_files { @file_starts[i] <= @progress.offset }
+
+// The bytes that have been pushed, and aren't in any piece that has been returned.
+spec fn Chunker.owed(self) -> [u8] { repeated_byte(0, @progress.zero_count) + @pending() }
+
+// Where those begin in the stream.
+spec fn Chunker.owed_offset(self) -> Int { @progress.offset - @progress.zero_count }
 
 export fn default_settings() -> Settings { Settings {} }
 
 // Begins a stream.
 export fn Chunker.new(settings: Settings) -> Chunker fails SettingsProblem {
+  claim succeeds == settings.is_valid()
+  claim if succeeds {
+    result.owed() == [] and result.owed_offset() == 0 and result.progress.settings == settings
+  }
+
   if not settings.is_valid() { fail :invalid }
   Chunker { progress: Progress { settings } }
 }
@@ -73,6 +93,8 @@ export fn Chunker.push_offset(self) -> Int { @progress.offset + @pending().size 
 // so an empty file has no effect on the cuts. It's ignored before the first push: a new stream
 // always begins with a file, and a checkpoint knows whether its place does.
 export fn Chunker.begin_file(edit self) {
+  claim identical(self, Chunker { ..old self, file_starts: @file_starts })
+
   if @pending().is_empty() or @file_starts.last() == @push_offset() { return }
   @file_starts.push(@push_offset())
 }
@@ -80,6 +102,10 @@ export fn Chunker.begin_file(edit self) {
 // Adds bytes to the stream. They're copied, so the caller can reuse its buffer at once. A push that
 // fails changes nothing.
 export fn Chunker.push(edit self, bytes: [u8]) fails PushProblem {
+  claim fails == (old @is_finished or old @push_offset() + bytes.size > Int.max_value())
+  claim if fails { identical(self, old self) } else { @owed() == (old self).owed() + bytes }
+  claim @progress == old @progress and @is_finished == old @is_finished
+
   if @is_finished { fail :finished }
   if bytes.size > Int.max_value() - @push_offset() { fail :too_long }
 
@@ -96,6 +122,8 @@ export fn Chunker.push(edit self, bytes: [u8]) fails PushProblem {
 
 // Ends the stream, so that `next` can return the pieces that it was holding back.
 export fn Chunker.finish(edit self) {
+  claim identical(self, Chunker { ..old self, file_starts: @file_starts, is_finished: true })
+
   @begin_file()  // This makes the last checkpoint the same whether or not an empty file came last.
   @is_finished = true
 }
@@ -103,6 +131,23 @@ export fn Chunker.finish(edit self) {
 // Returns the next piece. If it returns none, push more bytes, or after `finish`, the stream is
 // over.
 export fn Chunker.next(edit self) -> Piece? {
+  // Each piece is the front of what's owed, and the rest is still owed.
+  claim (old self).owed() == @contents(result) + @owed()
+  claim @owed_offset() == (old self).owed_offset() + @contents(result).size
+  claim if result is some(piece) {
+    piece.offset == (old self).owed_offset() and piece.size == @contents(result).size
+  }
+
+  // Every piece fits.
+  claim if result is some(piece) {
+    piece.size >= 1 and (piece.kind is :zeros or piece.size <= @progress.settings.max_size)
+  }
+
+  // Nothing is held back after `finish`, and before it, less than a window is.
+  claim if result is none and @is_finished { @owed() == [] }
+  claim if result is none { @pending().size < cuts.window_size(@progress.settings) }
+  claim @progress.settings == old @progress.settings and @is_finished == old @is_finished
+
   @piece_start = @pending_start
   if @progress.zero_count > 0 { return @next_zeros() }
 
@@ -119,11 +164,19 @@ export fn Chunker.next(edit self) -> Piece? {
 // it.
 export fn Chunker.piece_bytes(self) -> [u8] { @buffer[@piece_start..@pending_start] }
 
+// The bytes that a client rebuilds from what `next` has just returned.
+spec fn Chunker.contents(self, piece: Piece?) -> [u8] {
+  returned = piece else return []
+  if returned.kind is :zeros { repeated_byte(0, returned.size) } else { @piece_bytes() }
+}
+
 fn Chunker.pending(self) -> [u8] { @buffer[@pending_start..] }
 
 fn Chunker.pending_files(self) -> [Int] { @file_starts[@passed_files..] }
 
 fn Chunker.window(self) -> Window {
+  claim if @pending().size > 0 { result.is_valid() }
+
   bytes = @pending().first_items(cuts.window_size(@progress.settings))
   file_count = @pending_files().partition_point(start => start < @progress.offset + bytes.size)
   Window {
@@ -153,9 +206,12 @@ fn Chunker.next_zeros(edit self) -> Piece? {
 
 // Moves past some of the pending bytes.
 fn Chunker.advance(edit self, size: Size) {
+  proved require size <= @pending().size
+
+  offset = @progress.offset + size
+  file_count = @pending_files().partition_point(start => start <= offset)
+  @progress.is_file_start = @pending_files()[..file_count].last() == offset
+  @progress.offset = offset
   @pending_start += size
-  @progress.offset += size
-  file_count = @pending_files().partition_point(start => start <= @progress.offset)
-  @progress.is_file_start = @pending_files()[..file_count].last() == @progress.offset
   @passed_files += file_count
 }

@@ -16,6 +16,12 @@ pub data Window {
   file_starts: [Int],
 }
 
+pub spec fn Window.is_valid(self) -> Bool {
+  @bytes.size > 0
+    and (every i in 0..@file_starts.size { @offset < @file_starts[i] < @offset + @bytes.size })
+    and every i in 1..@file_starts.size { @file_starts[i - 1] < @file_starts[i] }
+}
+
 pub type Cut =
   // A data piece of this size.
   | data(Size)
@@ -31,12 +37,18 @@ pub fn window_size(settings: ValidSettings) -> Size {
 // Returns where in `bytes` one of the window's files ends, counting them from 0. The last one may
 // really go on, but the window is large enough that this makes no difference.
 fn Window.file_end(self, index: Size) -> Size {
+  proved require @is_valid()
+
   if @file_starts.get(index) is some(start) { start - @offset } else { @bytes.size }
 }
 
 // Chooses the window's first piece.
 pub fn first_cut(settings: ValidSettings, window: Window) -> Cut {
-  require not window.bytes.is_empty()
+  proved require window.is_valid()
+  claim match result {
+    :data(size) => 1 <= size <= min(window.bytes.size, settings.max_size)
+    :zero_run => window.bytes[0] == 0
+  }
 
   file = window.bytes[..window.file_end(0)]
   if window.is_file_start and file.size < settings.tiny_file_size {
@@ -49,6 +61,9 @@ pub fn first_cut(settings: ValidSettings, window: Window) -> Cut {
 // Returns the size of a piece that begins with a tiny file. Tiny files are never split, so a mark
 // or a fallback counts as being at the end of the file that it's in.
 fn group_size(settings: ValidSettings, window: Window) -> Size {
+  proved require window.is_valid() and window.file_end(0) < settings.tiny_file_size
+  claim 1 <= result <= min(window.bytes.size, settings.max_size)
+
   var search = Search.new(settings), size: Size = 0, fallback: Size? = none
   for index in 0..=window.file_starts.size {
     end = window.file_end(index)
@@ -64,6 +79,12 @@ fn group_size(settings: ValidSettings, window: Window) -> Size {
 
 // Chooses the first piece of what's left of a file.
 fn cut_file(settings: ValidSettings, file: [u8]) -> Cut {
+  proved require file.size > 0
+  claim match result {
+    :data(size) => 1 <= size <= min(file.size, settings.max_size)
+    :zero_run => file[0] == 0
+  }
+
   limit = min(file.size, settings.max_size)
   var search = Search.new(settings), searched: Size = 0
 

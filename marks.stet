@@ -34,8 +34,11 @@ pub type Search {
   // The last fallback that the search has passed.
   pub readonly fallback: Size? = none,
 }
+  claim if @fallback is some(place) { 1 <= place <= @position }
 
 pub fn Search.new(settings: ValidSettings) -> Search {
+  claim result.fallback is none
+
   mark_spacing = u64(settings.average_size - settings.min_size) + 1
 
   Search {
@@ -50,6 +53,9 @@ pub fn Search.new(settings: ValidSettings) -> Search {
 // Goes on to the end of `piece`, or to the first mark, which it returns. Each call is given the
 // piece from its first byte, so a caller can search in stages by passing more of it.
 pub fn Search.find_mark(edit self, piece: [u8]) -> Size? {
+  claim if result is some(mark) { 1 <= mark <= piece.size }
+  claim @fallback == old @fallback or @fallback is some(place) and place <= piece.size
+
   while @position < piece.size {
     @position += roll_until_low(edit @checksum, piece[@position..], @fallback_limit)
     if @position >= @min_size and @checksum <= @fallback_limit {
@@ -64,6 +70,8 @@ pub fn Search.find_mark(edit self, piece: [u8]) -> Size? {
 // Adds bytes to the checksum until it's at most `limit`, or they run out, and returns how many it
 // added. Nearly all of the library's time is spent here.
 fn roll_until_low(edit checksum: u64, bytes: [u8], limit: u64) -> Size {
+  claim min(1, bytes.size) <= result <= bytes.size
+
   var sum = checksum, at: Size = 0
   while at + 16 <= bytes.size {
     block = bytes[at..at + 16]

@@ -4,6 +4,7 @@ const block_size = 64
 
 inline fn is_zero_block(bytes: [u8], at: Size) -> Bool {
   require at + block_size <= bytes.size
+  claim result == every i in at..at + block_size { bytes[i] == 0 }
 
   var bits: u64 = 0
   for k in 0..block_size by 8 { bits |= bytes.load_le64(at + k) }
@@ -12,6 +13,9 @@ inline fn is_zero_block(bytes: [u8], at: Size) -> Bool {
 
 // Counts the zeros that the bytes begin with.
 pub fn count_leading(bytes: [u8]) -> Size {
+  claim result <= bytes.size and every i in 0..result { bytes[i] == 0 }
+  claim result == bytes.size or bytes[result] != 0
+
   var count: Size = 0
   while count + block_size <= bytes.size and is_zero_block(bytes, count) { count += block_size }
   while count < bytes.size and bytes[count] == 0 { count += 1 }
@@ -20,6 +24,8 @@ pub fn count_leading(bytes: [u8]) -> Size {
 
 // Returns where the zeros that the bytes end with begin.
 fn trailing_start(bytes: [u8]) -> Size {
+  claim result <= bytes.size and every i in result..bytes.size { bytes[i] == 0 }
+
   var start = bytes.size
   while start >= block_size and is_zero_block(bytes, start - block_size) { start -= block_size }
   while start > 0 and bytes[start - 1] == 0 { start -= 1 }
@@ -28,6 +34,10 @@ fn trailing_start(bytes: [u8]) -> Size {
 
 // Returns the first place where there are `length` zeros in a row.
 pub fn find_run(bytes: [u8], length: Size) -> Size? {
+  claim if result is some(start) {
+    start + length <= bytes.size and every i in start..start + length { bytes[i] == 0 }
+  }
+
   // Each place is tried from its far end, since a byte there that isn't zero rules out all the
   // places before it. So most of ordinary data is never read.
   var start: Size = 0

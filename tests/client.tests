@@ -110,7 +110,7 @@ pub fn push(edit chunker: Chunker, stream: Stream, size: Size) {
 // Takes a piece if one is ready, and checks it against the stream.
 pub fn collect(edit chunker: Chunker, stream: Stream, edit pieces: List<Piece>) -> Bool {
   piece = chunker.next() else return false
-  original = stream.bytes[piece.offset..piece.end()]
+  original = stream.bytes[piece.offset..piece.offset + piece.size]
   match piece.kind {
     :data => expect chunker.piece_bytes() == original
     :zeros => expect chunker.piece_bytes().is_empty() and original.all(byte => byte == 0)
@@ -136,5 +136,5 @@ pub fn new_bytes(settings: Settings, before: [List<u8>], after: [List<u8>]) -> I
 fn contents(settings: Settings, stream: Stream) -> List<List<u8>> {
   cut(settings, stream)
     .filter(piece => piece.kind is :data)
-    .map(piece => copy stream.bytes[piece.offset..piece.end()])
+    .map(piece => copy stream.bytes[piece.offset..piece.offset + piece.size])
 }
