@@ -67,3 +67,19 @@ pub fn decode(bytes: [u8]) -> Progress fails CheckpointProblem {
   if bytes[1] > 1 or not settings.is_valid() or zero_count > offset { fail :damaged }
   Progress { settings, offset, is_file_start: bytes[1] == 1, zero_count }
 }
+
+pub proof fn reads_back(progress: Progress) { claim decode(encode(progress)) == progress }
+
+pub proof fn a_changed_byte_is_noticed(progress: Progress, bytes: [u8; checkpoint_size], at: Size) {
+  require at < checkpoint_size and bytes[at] != encode(progress)[at]
+  require every i in 0..checkpoint_size { i == at or bytes[i] == encode(progress)[i] }
+  claim not (decode(bytes) returns _)
+
+  saved = encode(progress)
+  if at < crc_at {
+    crc.crc32_shows_change(0, saved[..crc_at], at, bytes[at])
+    prove bytes[..crc_at] == saved[..crc_at].with_item_at(at, bytes[at])
+  } else {
+    prove bytes[..crc_at] == saved[..crc_at]
+  }
+}
