@@ -4,11 +4,13 @@
 // returns none. At the end of the stream, call `finish`, and collect the last pieces in the same
 // way.
 
+part laws
+
 must only panic explicitly
 
 import ./checkpoints { CheckpointProblem, Progress, checkpoint_size }
 import ./cuts { Window }
-import ./settings { Settings }
+import ./settings { Settings, ValidSettings }
 import ./zeros
 
 pub type Kind =

@@ -1,0 +1,161 @@
+// Proves that cuts depend only on the settings and the stream, and so not on how it was pushed,
+// when the pieces were collected or whether it was interrupted. Nothing here is part of the C
+// library.
+//
+// `has_piece` says what the piece at an offset is, from the whole stream and with no chunker. A
+// chunker *follows* a stream if all that it has been told is true of that stream. The laws show
+// that a new chunker follows any stream, that each call keeps it so, and that while it does, `next`
+// only returns that stream's pieces.
+
+part of chunker
+
+// A whole stream, as only the client knows it.
+pub data Stream { bytes: [u8], file_starts: [Int] }
+  where every j in 0..file_starts.size {
+    every i in 0..j { file_starts[i] < file_starts[j] }
+  }
+
+fn Stream.is_boundary(self, offset: Int) -> Bool {
+  offset == 0 or offset == @bytes.size or @file_starts.has(offset)
+}
+
+fn Stream.starts_between(self, low: Int, high: Int) -> List<Int> {
+  @file_starts.filter(start => low < start < high)
+}
+
+fn Stream.cut_at(self, settings: ValidSettings, offset: Int) -> cuts.Cut {
+  require 0 <= offset < @bytes.size
+
+  bytes = @bytes[offset..].first_items(cuts.window_size(settings))
+  file_starts = @starts_between(offset, offset + bytes.size)
+  cuts.first_cut(settings, Window {
+    offset,
+    bytes,
+    is_file_start: @is_boundary(offset),
+    file_starts,
+  })
+}
+
+// Whether a long run of zeros begins at `start`, and goes on at least to `end`.
+spec fn Stream.has_run(self, settings: ValidSettings, start: Int, end: Int) -> Bool {
+  0 <= start < end <= @bytes.size
+    and @cut_at(settings, start) is :zero_run
+    and (every at in start..end { @bytes[at] == 0 })
+    and every at in start + 1..end { not @is_boundary(at) }
+}
+
+spec fn Stream.has_piece(self, settings: ValidSettings, piece: Piece) -> Bool {
+  end = piece.offset + piece.size
+  match piece.kind {
+    :data => 0 <= piece.offset < @bytes.size
+      and @cut_at(settings, piece.offset) is :data(size)
+      and size == piece.size
+    :zeros => @has_run(settings, piece.offset, end) and (@is_boundary(end) or @bytes[end] != 0)
+  }
+}
+
+pub proof fn an_offset_has_only_one_piece(
+  stream: Stream,
+  settings: ValidSettings,
+  a: Piece,
+  b: Piece,
+) {
+  require stream.has_piece(settings, a), stream.has_piece(settings, b), a.offset == b.offset
+  claim a == b
+}
+
+spec fn Chunker.follows(self, stream: Stream) -> Bool {
+  offset = @progress.offset
+  end = @push_offset()
+  end <= stream.bytes.size
+    and @pending() == stream.bytes[offset..end]
+    and (every start in @pending_files() { stream.is_boundary(start) })
+    and (every at in offset + 1..end { not stream.is_boundary(at) or @pending_files().has(at) })
+    and (offset == stream.bytes.size or @progress.is_file_start == stream.is_boundary(offset))
+    and (@progress.zero_count == 0
+      or stream.has_run(@progress.settings, @owed_offset(), offset + 1))
+    and (not @is_finished or end == stream.bytes.size)
+}
+
+// Whether the client has called `begin_file`, if it has to before its next push.
+spec fn Chunker.is_ready_for_push(self, stream: Stream) -> Bool {
+  @pending().is_empty()
+    or not stream.is_boundary(@push_offset())
+    or @pending_files().has(@push_offset())
+}
+
+pub fn new_follows(settings: Settings, stream: Stream) -> Chunker {
+  claim if succeeds { result.follows(stream) }
+
+  Chunker.new(settings)
+}
+
+pub fn begin_file_follows(edit chunker: Chunker, stream: Stream) {
+  proved require chunker.follows(stream)
+  proved require chunker.pending().is_empty() or stream.is_boundary(chunker.push_offset())
+  claim chunker.follows(stream) and chunker.is_ready_for_push(stream)
+
+  chunker.begin_file()
+}
+
+// The push may be of any size, as long as it stays within one file.
+pub fn push_follows(edit chunker: Chunker, stream: Stream, size: Size) {
+  proved require chunker.follows(stream) and (size == 0 or chunker.is_ready_for_push(stream))
+  proved require chunker.push_offset() + size <= stream.bytes.size
+  proved require every at in chunker.push_offset() + 1..chunker.push_offset() + size {
+    not stream.is_boundary(at)
+  }
+
+  claim chunker.follows(stream)
+
+  start = chunker.push_offset()
+  chunker.push(stream.bytes[start..start + size])
+}
+
+pub fn finish_follows(edit chunker: Chunker, stream: Stream) {
+  proved require chunker.follows(stream) and chunker.push_offset() == stream.bytes.size
+  claim chunker.follows(stream)
+
+  chunker.finish()
+}
+
+pub fn resume_follows(chunker: Chunker, stream: Stream) -> Chunker {
+  proved require chunker.follows(stream)
+  claim succeeds and result.follows(stream)
+  claim succeeds and result.owed_offset() == chunker.owed_offset()
+  claim succeeds and result.progress.settings == chunker.progress.settings
+
+  proof checkpoints.reads_back(chunker.progress)
+  Chunker.resume(chunker.checkpoint())
+}
+
+pub fn next_follows(edit chunker: Chunker, stream: Stream) -> Piece? {
+  proved require chunker.follows(stream)
+  claim chunker.follows(stream)
+  claim if result is some(piece) { stream.has_piece(chunker.progress.settings, piece) }
+  claim if (old chunker).is_ready_for_push(stream) { chunker.is_ready_for_push(stream) }
+
+  proof sees_the_streams_window(chunker, stream)
+  chunker.next()
+}
+
+// Once a chunker has enough bytes to choose a cut, more of the stream wouldn't change its choice.
+proof fn sees_the_streams_window(chunker: Chunker, stream: Stream) {
+  require chunker.follows(stream)
+
+  spec settings = chunker.progress.settings
+  spec has_enough = chunker.pending().size >= cuts.window_size(settings)
+    or chunker.is_finished and chunker.pending().size > 0
+  claim if has_enough {
+    cuts.first_cut(settings, chunker.window()) == stream.cut_at(settings, chunker.progress.offset)
+  }
+
+  if has_enough {
+    window = chunker.window()
+    starts = stream.starts_between(window.offset, window.offset + window.bytes.size)
+    prove window.bytes == stream.bytes[window.offset..].first_items(cuts.window_size(settings))
+    prove every start in starts { window.file_starts.has(start) }
+    prove every start in window.file_starts { starts.has(start) }
+    same_members_sorted(window.file_starts, starts, (a, b) => a < b)
+  }
+}
