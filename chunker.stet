@@ -6,7 +6,7 @@
 
 part laws
 
-must only panic explicitly
+must not panic
 
 import ./checkpoints { CheckpointProblem, Progress, checkpoint_size }
 import ./cuts { Window }
@@ -133,6 +133,8 @@ export fn Chunker.finish(edit self) {
 // Returns the next piece. If it returns none, push more bytes, or after `finish`, the stream is
 // over.
 export fn Chunker.next(edit self) -> Piece? {
+  claim terminates
+
   // Each piece is the front of what's owed, and the rest is still owed.
   claim (old self).owed() == @contents(result) + @owed()
   claim @owed_offset() == (old self).owed_offset() + @contents(result).size

@@ -154,8 +154,10 @@ proof fn sees_the_streams_window(chunker: Chunker, stream: Stream) {
     window = chunker.window()
     starts = stream.starts_between(window.offset, window.offset + window.bytes.size)
     prove window.bytes == stream.bytes[window.offset..].first_items(cuts.window_size(settings))
+
+    // The two lists of file starts are in order and have the same members, so they are equal.
     prove every start in starts { window.file_starts.has(start) }
-    prove every start in window.file_starts { starts.has(start) }
+    prove every start in window.file_starts { starts.has(start) }  // And the reverse.
     same_members_sorted(window.file_starts, starts, (a, b) => a < b)
   }
 }
