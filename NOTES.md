@@ -23,3 +23,15 @@ cuts, so changing one after backups exist costs their deduplication.
 5. **I don't pay twice for what hasn't changed.** A file that isn't tiny is cut the same way
    whatever is around it, and a small edit tends to change only the pieces near it.
 6. **I don't upload long runs of zeros.** Each one comes back whole, as a length.
+
+## Other rules
+- Empty files, and saying twice that a file begins, have no effect on the cuts.
+- `begin_file` is ignored before the first push. A new stream always begins with a file, and a
+  checkpoint records whether its place does, so a client may call it on reopening a file halfway.
+- A checkpoint carries its settings, and a resumed stream can't change them. One from a version of
+  the library that may cut differently is refused, as `other_version`.
+- Resuming from the checkpoint of a stream that was finished and fully collected gives no pieces,
+  unless more is pushed. That begins a new file.
+- A push is refused, and changes nothing, after `finish` or if the stream would pass 2^63 - 1 bytes.
+- The checksum has no secret key, so the sizes of the pieces can reveal that a known file is in a
+  backup, even if they're encrypted.

@@ -57,3 +57,17 @@ test "a checkpoint in a long run of zeros doesn't go back to the run's start" {
   second.push([0, 0, 1])
   expect second.next() == Piece { kind: :zeros, offset: 0, size: 5001 }
 }
+
+test "what's pushed after resuming a finished stream begins a new file" {
+  stream = stream_of([List.filled(100, u8(7)), noise(1, 10), noise(2, 10)])
+  var first = Chunker.new(small), pieces = List<Piece>()
+  push(edit first, stream, 100)
+  first.finish()
+  while collect(edit first, stream, edit pieces) {}
+
+  var second = Chunker.resume(first.checkpoint())
+  for _ in 0..2 { push(edit second, stream, 10) }
+  second.finish()
+  while collect(edit second, stream, edit pieces) {}
+  expect pieces.map(piece => piece.size) == [100, 20]
+}
