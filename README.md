@@ -1,4 +1,111 @@
 # chunker
 
-A library for C programs that cuts a backup stream at places chosen by its content. SPEC.md says
-what it is for, and NOTES.md has the rules that it keeps.
+A library for C programs that cuts a backup stream at places chosen by its content, so that
+unchanged data tends to give identical pieces. You read the files, and fingerprint and upload the
+pieces. It does no input or output of its own.
+
+## Building and running it
+
+    stet release chunker.stet --lib c -o dist/c
+    cc -O2 -iquote dist/c hosts/c/pieces.c dist/c/libchunker.a -o dist/pieces
+    dist/pieces SPEC.md dist/c/libchunker.a
+
+[hosts/c/pieces.c](hosts/c/pieces.c) is a small caller. It prints each piece's kind, offset, size
+and fingerprint, and then a checkpoint. `dist/pieces --resume CHECKPOINT FILE...` prints the lines
+that came after that one.
+
+## Calling it
+
+```c
+#include <stdio.h>
+#include "chunker.h"
+
+static void collect(chunker_Chunker *chunker) {
+  chunker_PieceOrNone next;
+  while ((next = chunker_Chunker_next(chunker)).is_some) {
+    if (next.value.kind == chunker_Kind_data) {
+      // These bytes last until the next call that changes the chunker.
+      chunker_Bytes bytes = chunker_Chunker_piece_bytes(chunker);
+      printf("%zu bytes of data\n", bytes.size);
+    } else {
+      printf("%lld zeros\n", (long long)next.value.size);
+    }
+  }
+}
+
+int main(void) {
+  chunker_Settings settings = chunker_default_settings();
+  chunker_ChunkerOrSettingsProblem made = chunker_Chunker_new(&settings);
+  if (made.kind != chunker_ChunkerOrSettingsProblem_ok) return 1;
+  chunker_Chunker *chunker = &made.ok;
+
+  static const uint8_t file[100000] = "hello";
+  chunker_Chunker_begin_file(chunker);
+  chunker_Bytes bytes = {file, sizeof file};
+  if (chunker_Chunker_push(chunker, bytes).kind != chunker_NothingOrPushProblem_ok) return 1;
+  collect(chunker);
+
+  chunker_Chunker_finish(chunker);
+  collect(chunker);  // Prints "5 bytes of data" and "99995 zeros".
+  chunker_drop_Chunker(chunker);
+}
+```
+
+**To resume a backup,** take `chunker_Chunker_checkpoint` after any piece, and save its 42 bytes once
+that piece and all before it are safely stored. Later, pass them to `chunker_Chunker_resume`, and push
+the same stream, with the same file starts, from `chunker_Chunker_push_offset` on. Seek to that
+offset and not to the end of your last piece, since it's later in a long run of zeros.
+
+Use a chunker on one thread at a time. Separate chunkers share nothing. Running out of memory aborts
+the process, unless the call is inside `chunker_TRY`, which chunker_rt.h describes.
+
+## Where it cuts
+
+| Setting | Default | Meaning |
+|-|-|-|
+| `min_size` | 16 KiB | The checksum never cuts a piece shorter than this. At least 1. |
+| `average_size` | 64 KiB | The mean size of a large file's pieces. From `min_size` to `max_size`. |
+| `max_size` | 256 KiB | No data piece is longer. |
+| `min_zero_run` | 16 KiB | This many zeros in a row in one file are a *long run*. From 1 to `max_size`. |
+| `tiny_file_size` | 16 KiB | A shorter file is *tiny*. At most `min_zero_run`, and 0 turns grouping off. |
+
+A rolling checksum of the piece's last 64 bytes picks out *marks*, and four times as many *fallbacks*.
+
+- A long run of zeros is one piece, of any length.
+- Other pieces of a file that isn't tiny end at the first mark, long run or end of the file. If there's
+  none within the maximum, the piece ends at its last fallback, or failing that, at the maximum.
+- Tiny files that come together are grouped, and never split. A group ends with the first file that
+  has a mark, or before a file that isn't tiny. If the next tiny file wouldn't fit, it ends with the
+  last file that has a fallback, or failing that, with the last that fits.
+
+## Speed and memory
+
+With the defaults and pushes of 128 KiB, one core of a 2.1 GHz Xeon cuts about 1.5 GB/s of random
+data or of 500-byte files, and about 10 GB/s of zeros ([hosts/c/large.c](hosts/c/large.c)). Nearly
+empty data is slower if `min_zero_run` is far above `average_size`.
+
+A chunker holds back `max_size + min_zero_run` bytes before it chooses a cut. If you collect the
+pieces after each push, it keeps at most twice that, plus one push, and 8 bytes for each file in
+those. That's about 1 MB with those settings, however long the stream is. Pushes are copied, so push
+a large file in blocks.
+
+## What's proved
+
+These hold for all settings and streams. The claims are in chunker.stet, laws.stet and
+checkpoints.stet.
+
+- The pieces, in order, are exactly the bytes that were pushed, and after `finish` none is held back.
+- No piece is empty, and no data piece is longer than the maximum.
+- The pieces depend only on the settings, the bytes and where files begin, and not on the sizes of the
+  pushes or on when the pieces are collected.
+- Resuming from a checkpoint, whenever it was made, gives the same remaining pieces as an
+  uninterrupted run. A checkpoint with any one byte changed is refused.
+- No call panics, given enough memory, and `next` always returns.
+
+## What's only tested
+
+- That the cuts are where "Where it cuts" says, including that every long run of zeros is found. They
+  are compared with a plain model, tests/model.tests, on generated streams.
+- That a file is cut the same way whatever is around it, and that an edit changes few pieces.
+- That other damage to a checkpoint is noticed. Its CRC-32 is no defense against forgery.
+- The limit on memory, and the C callers, which run on real files and on streams of 5 GiB.
