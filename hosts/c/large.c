@@ -17,6 +17,8 @@ typedef struct {
   uint8_t (*byte_at)(uint64_t offset);
   int64_t size;
   int64_t file_size;
+  // The hash of the cuts that version 1 made. See tests/known_cuts.tests before you change one.
+  uint64_t known_hash;
 } Stream;
 
 static uint64_t mix(uint64_t n) {
@@ -97,11 +99,11 @@ static uint64_t run(Stream stream, int64_t push_size, bool is_thorough) {
 int main(void) {
   // The first two go past 4 GiB, where a 32-bit offset or length would wrap.
   Stream streams[] = {
-    {"one large file", noise, 5 * GIB, INT64_MAX},
-    {"only zeros", zero, 5 * GIB, INT64_MAX},
-    {"500-byte files", noise, GIB, 500},
-    {"sparse 3 MB files", sparse, GIB, 3000000},
-    {"short zero runs", short_runs, GIB, INT64_MAX},
+    {"one large file", noise, 5 * GIB, INT64_MAX, 0x87f363a0aeef51d9},
+    {"only zeros", zero, 5 * GIB, INT64_MAX, 0x6a4d85df4ed2f950},
+    {"500-byte files", noise, GIB, 500, 0x818f279f9a3620ac},
+    {"sparse 3 MB files", sparse, GIB, 3000000, 0x667235f1dc15c015},
+    {"short zero runs", short_runs, GIB, INT64_MAX, 0xeeb344e88eab0132},
   };
 
   for (size_t i = 0; i < sizeof streams / sizeof *streams; i++) {
@@ -112,6 +114,7 @@ int main(void) {
     uint64_t hash = run(stream, 128 * KIB, false);
     double seconds = (double)(clock() - start) / CLOCKS_PER_SEC;
     printf("%-18s %5.2f GB/s  %016llx\n", stream.name, (double)stream.size / seconds / 1e9, (unsigned long long)hash);
+    expect(hash == stream.known_hash, "the cuts are the known ones");
     expect(run(stream, 4093, true) == hash, "other pushes, with interruptions, give the same cuts");
   }
 }
