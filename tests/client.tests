@@ -21,6 +21,16 @@ pub fn noise(seed: Int, size: Size) -> List<u8> {
 // Chooses valid settings, mostly so small that a short stream meets every rule many times.
 pub fn any_settings(edit rng: random.Rng) -> Settings {
   scale = if rng.chance(0.25) { 100 } else { 12 }
+  any_settings_near(edit rng, scale)
+}
+
+// Chooses valid settings with a maximum of up to 640 KiB.
+pub fn any_large_settings(edit rng: random.Rng) -> Settings {
+  scale = 1 << rng.between(8, 17)
+  any_settings_near(edit rng, scale)
+}
+
+fn any_settings_near(edit rng: random.Rng, scale: Size) -> Settings {
   min_size = 1 + rng.below(scale)
   average_size = min_size + rng.below(2 * scale)
   max_size = average_size + rng.below(2 * scale)

@@ -64,7 +64,8 @@ fn group_end(settings: Settings, stream: Stream, start: Int) -> Int {
 fn data_end(settings: Settings, stream: Stream, start: Int) -> Int {
   var limit = start
   while limit < start + settings.max_size and not must_end(settings, stream, start, limit) {
-    limit += 1
+    // If a run of zeros is too short, so is each later part of it.
+    limit = min(limit + max(stream.zeros_at(limit), 1), start + settings.max_size)
   }
 
   (marks, fallbacks) = candidates(settings, stream.bytes, start, limit)

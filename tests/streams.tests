@@ -2,7 +2,9 @@
 
 import random
 import ../settings { Settings }
-import ./client { any_settings, any_stream, cut, cut_unevenly, new_bytes, noise, sizes, small }
+import ./client {
+  any_large_settings, any_settings, any_stream, cut, cut_unevenly, new_bytes, noise, sizes, small,
+}
 import ./model
 
 test "the pieces cover the stream, and each one fits" (seed: Int) {
@@ -45,4 +47,12 @@ test "fallbacks find the old cuts again when marks are rare" {
   before = noise(1, 50_000)
   expect sizes(tight, [before]).count(size => size == 256) < 15
   expect new_bytes(tight, [before], [copy before[each(1, 50, 100)..]]) <= 4 * tight.max_size
+}
+
+test "the cuts are the model's at the sizes that clients use" (seed: Int) {
+  set_time_limit(120s)
+  var rng = random.new(seed)
+  settings = if rng.chance(0.5) { Settings {} } else { any_large_settings(edit rng) }
+  stream = any_stream(edit rng, settings)
+  expect cut(settings, stream) == model.pieces(settings, stream)
 }
