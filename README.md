@@ -86,8 +86,9 @@ empty data is slower if `min_zero_run` is far above `average_size`.
 
 A chunker holds back `max_size + min_zero_run` bytes before it chooses a cut. If you collect the
 pieces after each push, it keeps at most twice that, plus one push, and 8 bytes for each file in
-those. That's about 1 MB with those settings, however long the stream is. Pushes are copied, so push
-a large file in blocks.
+those. Its lists grow by doubling and don't shrink, so it may allocate up to twice what it has kept
+at once. That's about 1 MB with those settings, however long the stream is, and 5 MB if every file
+is a single byte. Pushes are copied, so push a large file in blocks.
 
 ## What's proved
 

@@ -57,13 +57,26 @@ pub type Chunker {
   claim every i in 0..@file_starts.size {
     every j in i + 1..@file_starts.size { @file_starts[i] < @file_starts[j] }
   }
-  claim every i in 0..@passed_files { @file_starts[i] <= @progress.offset }
+  // Only the files that begin in the buffer are kept, however many came before.
+  claim every i in 0..@passed_files {
+    @progress.offset - @pending_start < @file_starts[i] <= @progress.offset
+  }
 
 // The bytes that have been pushed, and aren't in any piece that has been returned.
 spec fn Chunker.owed(self) -> [u8] { repeated_byte(0, @progress.zero_count) + @pending() }
 
 // Where those begin in the stream.
 spec fn Chunker.owed_offset(self) -> Int { @progress.offset - @progress.zero_count }
+
+// The most that a chunker holds back before it chooses a cut.
+spec fn Chunker.hold_limit(self) -> Int {
+  @progress.settings.max_size + @progress.settings.min_zero_run
+}
+
+// Whether every piece that's ready has been collected.
+spec fn Chunker.is_collected(self) -> Bool {
+  @piece_bytes().is_empty() and @pending().size < @hold_limit()
+}
 
 export fn default_settings() -> Settings { Settings {} }
 
@@ -74,6 +87,8 @@ export fn Chunker.new(settings: Settings) -> Chunker fails SettingsProblem {
     result.owed() == [] and result.owed_offset() == 0 and result.progress.settings == settings
   }
 
+  claim if succeeds { result.is_collected() and result.buffer.is_empty() }
+
   if not settings.is_valid() { fail :invalid }
   Chunker { progress: Progress { settings } }
 }
@@ -81,6 +96,8 @@ export fn Chunker.new(settings: Settings) -> Chunker fails SettingsProblem {
 // Takes up an interrupted stream, with the settings that it had. Push the same stream again, from
 // `push_offset` on, and `next` returns the pieces that it hadn't returned before the checkpoint.
 export fn Chunker.resume(checkpoint: [u8]) -> Chunker fails CheckpointProblem {
+  claim if succeeds { result.is_collected() and result.buffer.is_empty() }
+
   Chunker { progress: checkpoints.decode(checkpoint) }
 }
 
@@ -96,6 +113,7 @@ export fn Chunker.push_offset(self) -> Int { @progress.offset + @pending().size 
 // always begins with a file, and a checkpoint knows whether its place does.
 export fn Chunker.begin_file(edit self) {
   claim identical(self, Chunker { ..old self, file_starts: @file_starts })
+  claim @file_starts == old @file_starts or @file_starts == old @file_starts + [@push_offset()]
 
   if @pending().is_empty() or @file_starts.last() == @push_offset() { return }
   @file_starts.push(@push_offset())
@@ -107,6 +125,10 @@ export fn Chunker.push(edit self, bytes: [u8]) fails PushProblem {
   claim fails == (old @is_finished or old @push_offset() + bytes.size > Int.max_value())
   claim if fails { identical(self, old self) } else { @owed() == (old self).owed() + bytes }
   claim @progress == old @progress and @is_finished == old @is_finished
+
+  // Memory doesn't grow with the stream.
+  claim if succeeds and (old self).is_collected() { @buffer.size <= 2 * @hold_limit() + bytes.size }
+  claim @file_starts.size <= old @file_starts.size
 
   if @is_finished { fail :finished }
   if bytes.size > Int.max_value() - @push_offset() { fail :too_long }
@@ -149,7 +171,8 @@ export fn Chunker.next(edit self) -> Piece? {
 
   // Nothing is held back after `finish`, and before it, less than a window is.
   claim if result is none and @is_finished { @owed() == [] }
-  claim if result is none { @pending().size < cuts.window_size(@progress.settings) }
+  claim if result is none { @is_collected() }
+  claim @buffer == old @buffer and @file_starts == old @file_starts
   claim @progress.settings == old @progress.settings and @is_finished == old @is_finished
 
   @piece_start = @pending_start

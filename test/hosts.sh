@@ -10,3 +10,6 @@ sh hosts/c/test_pieces.sh dist/pieces
 
 compile large
 dist/large
+
+compile memory
+dist/memory
