@@ -64,12 +64,12 @@ fn group_size(settings: ValidSettings, window: Window) -> Size {
   proved require window.is_valid() and window.file_end(0) < settings.tiny_file_size
   claim 1 <= result <= min(window.bytes.size, settings.max_size)
 
-  var search = Search.new(settings), size: Size = 0, fallback: Size? = none
+  var search = Search.new(settings, window.bytes), size: Size = 0, fallback: Size? = none
   for index in 0..=window.file_starts.size {
     end = window.file_end(index)
     if end - size >= settings.tiny_file_size { break }
     if end > settings.max_size { return fallback else size }
-    if search.find_mark(window.bytes[..end]) is not none { return end }
+    if search.find_mark(end) is not none { return end }
     if search.fallback is some(place) and place > size { fallback = end }
     size = end
   }
@@ -86,7 +86,7 @@ fn cut_file(settings: ValidSettings, file: [u8]) -> Cut {
   }
 
   limit = min(file.size, settings.max_size)
-  var search = Search.new(settings), searched: Size = 0
+  var search = Search.new(settings, file), searched: Size = 0
 
   // Marks and zeros are looked for in turns, so that neither search goes far past the piece's end.
   while searched < limit {
@@ -95,10 +95,10 @@ fn cut_file(settings: ValidSettings, file: [u8]) -> Cut {
     if zeros.find_run(stage, settings.min_zero_run) is some(start) {
       run_start = searched + start
       if run_start == 0 { return :zero_run }
-      return :data(search.find_mark(file[..run_start]) else run_start)
+      return :data(search.find_mark(run_start) else run_start)
     }
 
-    if search.find_mark(file[..stage_end]) is some(mark) { return :data(mark) }
+    if search.find_mark(stage_end) is some(mark) { return :data(mark) }
     searched = stage_end
   }
 

@@ -9,8 +9,8 @@ fn noise(seed: Int, size: Size) -> List<u8> {
 }
 
 fn first_mark(bytes: [u8]) -> Size? {
-  var search = Search.new(sizes)
-  search.find_mark(bytes)
+  var search = Search.new(sizes, bytes)
+  search.find_mark(bytes.size)
 }
 
 test "the gear table is SplitMix64's published sequence from a seed of 0" {
@@ -31,17 +31,19 @@ test "a mark stays with its content when the bytes before it are removed" (seed:
 
 test "a search in stages finds what a single one does" (seed: u16, stage_size: u8) {
   bytes = noise(seed, 500)
-  var whole = Search.new(sizes), staged = Search.new(sizes), mark: Size? = none, end = 0
+  var whole = Search.new(sizes, bytes), staged = Search.new(sizes, bytes)
+  var mark: Size? = none, end = 0
   while mark is none and end < bytes.size {
     end = min(end + stage_size + 1, bytes.size)
-    mark = staged.find_mark(bytes[..end])
+    mark = staged.find_mark(end)
   }
 
-  expect mark == whole.find_mark(bytes)
+  expect mark == whole.find_mark(bytes.size)
   expect staged.fallback == whole.fallback
 }
 
 test "a run of zeros has neither a mark nor a fallback" {
-  var search = Search.new(sizes)
-  expect search.find_mark(List.filled(1000, u8(0))) is none and search.fallback is none
+  zeros = List.filled(1000, u8(0))
+  var search = Search.new(sizes, zeros)
+  expect search.find_mark(zeros.size) is none and search.fallback is none
 }
