@@ -2,7 +2,7 @@
 // first byte on, up to a fixed size. Nothing is carried from one piece to the next, and that's why
 // cuts can't depend on how the bytes were pushed.
 
-import ./marks { Search }
+import ./marks { Search, first_mark, is_mark, last_fallback }
 import ./settings { ValidSettings }
 import ./zeros
 
@@ -77,6 +77,33 @@ fn group_size(settings: ValidSettings, window: Window) -> Size {
   size
 }
 
+// Whether a piece of a file can't go past `place`, because the file ends or a long run begins.
+spec fn must_end(settings: ValidSettings, file: [u8], place: Int) -> Bool {
+  place == file.size or zeros.is_run(file, place, settings.min_zero_run)
+}
+
+// The first place from `from` on where a piece has to end, or else the maximum.
+spec fn file_limit(settings: ValidSettings, file: [u8], from: Int) -> Int {
+  claim from <= result <= max(from, settings.max_size)
+  claim result >= settings.max_size or must_end(settings, file, result)
+  claim every place in from..result { not must_end(settings, file, place) }
+  decreases settings.max_size - from
+
+  if from >= settings.max_size or must_end(settings, file, from) { return from }
+  file_limit(settings, file, from + 1)
+}
+
+// README.md's rule for a piece of a file that isn't tiny.
+spec fn file_piece_size(settings: ValidSettings, file: [u8]) -> Int {
+  limit = file_limit(settings, file, 0)
+  if first_mark(settings, file, limit) is some(mark) { return mark }
+  if must_end(settings, file, limit) {
+    limit
+  } else {
+    last_fallback(settings, file, limit) else limit
+  }
+}
+
 // Chooses the first piece of what's left of a file.
 fn cut_file(settings: ValidSettings, file: [u8]) -> Cut {
   proved require file.size > 0
@@ -85,16 +112,40 @@ fn cut_file(settings: ValidSettings, file: [u8]) -> Cut {
     :zero_run => file[0] == 0
   }
 
+  claim (result is :zero_run) == zeros.is_run(file, 0, settings.min_zero_run)
+  claim if result is :data(size) { size == file_piece_size(settings, file) }
+
   limit = min(file.size, settings.max_size)
   var search = Search.new(settings, file), searched: Size = 0
 
   // Marks and zeros are looked for in turns, so that neither search goes far past the piece's end.
   while searched < limit {
+    invariant search.settings == settings and search.bytes == file
+    invariant searched <= limit
+      and searched <= search.position <= max(searched, settings.min_size - 1)
+    invariant every place in 1..search.position + 1 { not is_mark(settings, file, place) }
+    invariant searched == 0
+      or every place in 0..searched + 1 { not zeros.is_run(file, place, settings.min_zero_run) }
+
     stage_end = min(searched + settings.average_size + settings.min_zero_run, limit)
     stage = file.first_items(stage_end + settings.min_zero_run)[searched..]
+    prove every place in searched..stage_end + 1 {
+      zeros.is_run(file, place, settings.min_zero_run)
+        == zeros.is_run(stage, place - searched, settings.min_zero_run)
+    } by {
+      zeros.slice_has_the_same_runs(
+        file,
+        searched,
+        searched + stage.size,
+        place,
+        settings.min_zero_run,
+      )
+    }
+
     if zeros.find_run(stage, settings.min_zero_run) is some(start) {
       run_start = searched + start
       if run_start == 0 { return :zero_run }
+      prove file_limit(settings, file, 0) == run_start
       return :data(search.find_mark(run_start) else run_start)
     }
 
@@ -102,5 +153,6 @@ fn cut_file(settings: ValidSettings, file: [u8]) -> Cut {
     searched = stage_end
   }
 
+  prove file_limit(settings, file, 0) == limit
   :data(if limit == file.size { limit } else { search.fallback else limit })
 }

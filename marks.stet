@@ -47,6 +47,29 @@ pub spec fn is_fallback(settings: ValidSettings, bytes: [u8], place: Int) -> Boo
   place >= settings.min_size and checksum_at(bytes, place) <= u64.max_value() / spacing
 }
 
+pub spec fn first_mark(settings: ValidSettings, bytes: [u8], limit: Int) -> Int? {
+  claim if result is some(mark) { 1 <= mark <= limit and is_mark(settings, bytes, mark) }
+  claim every place in 1..(result else limit + 1) { not is_mark(settings, bytes, place) }
+  decreases limit
+
+  if limit < 1 { return none }
+  if first_mark(settings, bytes, limit - 1) is some(mark) { return mark }
+  if is_mark(settings, bytes, limit) { limit } else { none }
+}
+
+pub spec fn last_fallback(settings: ValidSettings, bytes: [u8], limit: Int) -> Int? {
+  claim if result is some(place) { 1 <= place <= limit and is_fallback(settings, bytes, place) }
+  claim every place in (result else 0) + 1..limit + 1 { not is_fallback(settings, bytes, place) }
+  decreases limit
+
+  if limit < 1 { return none }
+  if is_fallback(settings, bytes, limit) {
+    limit
+  } else {
+    last_fallback(settings, bytes, limit - 1)
+  }
+}
+
 // A search for the end of one piece. Its positions count from the piece's first byte.
 pub type Search {
   pub readonly settings: ValidSettings,

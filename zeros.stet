@@ -25,6 +25,7 @@ pub fn count_leading(bytes: [u8]) -> Size {
 // Returns where the zeros that the bytes end with begin.
 fn trailing_start(bytes: [u8]) -> Size {
   claim result <= bytes.size and every i in result..bytes.size { bytes[i] == 0 }
+  claim result == 0 or bytes[result - 1] != 0
 
   var start = bytes.size
   while start >= block_size and is_zero_block(bytes, start - block_size) { start -= block_size }
@@ -32,20 +33,38 @@ fn trailing_start(bytes: [u8]) -> Size {
   start
 }
 
+// Whether there are `length` zeros in a row from `start` on.
+pub spec fn is_run(bytes: [u8], start: Int, length: Int) -> Bool {
+  0 <= start and start + length <= bytes.size and every i in start..start + length { bytes[i] == 0 }
+}
+
 // Returns the first place where there are `length` zeros in a row.
 pub fn find_run(bytes: [u8], length: Size) -> Size? {
-  claim if result is some(start) {
-    start + length <= bytes.size and every i in start..start + length { bytes[i] == 0 }
-  }
+  claim if result is some(start) { is_run(bytes, start, length) }
+  claim every place in 0..(result else bytes.size) { not is_run(bytes, place, length) }
 
   // Each place is tried from its far end, since a byte there that isn't zero rules out all the
   // places before it. So most of ordinary data is never read.
   var start: Size = 0
   while start + length <= bytes.size {
+    invariant every place in 0..start { not is_run(bytes, place, length) }
+
     ruled_out = trailing_start(bytes[start..start + length])
     if ruled_out == 0 { return start }
+    prove bytes[start + ruled_out - 1] != 0
     start += ruled_out
   }
 
   none
+}
+
+pub proof fn slice_has_the_same_runs(bytes: [u8], from: Int, to: Int, start: Int, length: Int) {
+  require 0 <= from <= start, from <= to <= bytes.size, to == bytes.size or start + length <= to
+  claim is_run(bytes, start, length) == is_run(bytes[from..to], start - from, length)
+
+  if is_run(bytes[from..to], start - from, length) {
+    prove every i in start..start + length { bytes[i] == 0 } by {
+      prove bytes[from..to][i - from] == 0
+    }
+  }
 }
