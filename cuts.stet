@@ -19,7 +19,9 @@ pub data Window {
 pub spec fn Window.is_valid(self) -> Bool {
   @bytes.size > 0
     and (every i in 0..@file_starts.size { @offset < @file_starts[i] < @offset + @bytes.size })
-    and every i in 1..@file_starts.size { @file_starts[i - 1] < @file_starts[i] }
+    and every j in 0..@file_starts.size {
+      every i in 0..j { @file_starts[i] < @file_starts[j] }
+    }
 }
 
 pub type Cut =
@@ -42,12 +44,59 @@ fn Window.file_end(self, index: Size) -> Size {
   if @file_starts.get(index) is some(start) { start - @offset } else { @bytes.size }
 }
 
+// The rules say this again in their own terms, so that they don't rest on `file_end`.
+pub spec fn Window.end_of(self, index: Int) -> Int {
+  if index < 0 { return 0 }
+  if index < @file_starts.size { @file_starts[index] - @offset } else { @bytes.size }
+}
+
+pub spec fn Window.is_tiny(self, settings: ValidSettings, index: Int) -> Bool {
+  index <= @file_starts.size and @end_of(index) - @end_of(index - 1) < settings.tiny_file_size
+}
+
+// The first file from `index` on that isn't tiny, or doesn't fit within the maximum.
+spec fn Window.first_left_out(self, settings: ValidSettings, index: Int) -> Int {
+  claim index <= result <= max(index, @file_starts.size + 1)
+  claim not @is_tiny(settings, result) or @end_of(result) > settings.max_size
+  claim every i in index..result { @is_tiny(settings, i) and @end_of(i) <= settings.max_size }
+  decreases @file_starts.size + 1 - index
+
+  if not @is_tiny(settings, index) or @end_of(index) > settings.max_size { return index }
+  @first_left_out(settings, index + 1)
+}
+
+// Whether `end` is the first place from `place` on where a file ends.
+pub spec fn Window.rounds_up(self, place: Int, end: Int) -> Bool {
+  any i in 0..@file_starts.size + 1 { @end_of(i - 1) < place <= @end_of(i) and end == @end_of(i) }
+}
+
+// README.md's rule for a group of tiny files, which ends with the file that this place is in.
+spec fn Window.group_place(self, settings: ValidSettings) -> Int {
+  left_out = @first_left_out(settings, 0)
+  limit = @end_of(left_out - 1)
+  if first_mark(settings, @bytes, limit) is some(mark) { return mark }
+  if @is_tiny(settings, left_out) {
+    last_fallback(settings, @bytes, limit) else limit
+  } else {
+    limit
+  }
+}
+
 // Chooses the window's first piece.
 pub fn first_cut(settings: ValidSettings, window: Window) -> Cut {
   proved require window.is_valid()
   claim match result {
     :data(size) => 1 <= size <= min(window.bytes.size, settings.max_size)
     :zero_run => window.bytes[0] == 0
+  }
+
+  spec rest = window.bytes[..window.end_of(0)]
+  claim if window.is_file_start and window.is_tiny(settings, 0) {
+    result is :data(size) and window.rounds_up(window.group_place(settings), size)
+  } else if zeros.is_run(rest, 0, settings.min_zero_run) {
+    result is :zero_run
+  } else {
+    result is :data(size) and size == file_piece_size(settings, rest)
   }
 
   file = window.bytes[..window.file_end(0)]
@@ -63,12 +112,31 @@ pub fn first_cut(settings: ValidSettings, window: Window) -> Cut {
 fn group_size(settings: ValidSettings, window: Window) -> Size {
   proved require window.is_valid() and window.file_end(0) < settings.tiny_file_size
   claim 1 <= result <= min(window.bytes.size, settings.max_size)
+  claim window.rounds_up(window.group_place(settings), result)
 
   var search = Search.new(settings, window.bytes), size: Size = 0, fallback: Size? = none
   for index in 0..=window.file_starts.size {
+    invariant search.settings == settings and search.bytes == window.bytes
+    invariant size == window.end_of(index - 1) and index <= window.first_left_out(settings, 0)
+    invariant size <= search.position <= max(size, settings.min_size - 1)
+    invariant every place in 1..search.position + 1 { not is_mark(settings, window.bytes, place) }
+    invariant if search.fallback is some(place) {
+      place <= size and fallback is some(end) and window.rounds_up(place, end)
+    } else {
+      fallback is none
+    }
+
     end = window.file_end(index)
+    prove search.fallback == last_fallback(settings, window.bytes, size)
+    prove index == 0 or window.rounds_up(size, size) by {
+      prove index == 0 or window.end_of(index - 2) < size
+    }
+
     if end - size >= settings.tiny_file_size { break }
     if end > settings.max_size { return fallback else size }
+    prove index < window.first_left_out(settings, 0)
+    prove end <= window.end_of(window.first_left_out(settings, 0) - 1)
+    prove every place in size + 1..end + 1 { window.rounds_up(place, end) }
     if search.find_mark(end) is not none { return end }
     if search.fallback is some(place) and place > size { fallback = end }
     size = end
