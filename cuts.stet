@@ -82,6 +82,13 @@ spec fn Window.group_place(self, settings: ValidSettings) -> Int {
   }
 }
 
+// Whether the first `size` bytes are made of tiny files, each of them whole.
+pub spec fn Window.begins_with_group(self, settings: ValidSettings, size: Int) -> Bool {
+  every i in 0..@file_starts.size + 1 {
+    if @end_of(i - 1) < size { @is_tiny(settings, i) and @end_of(i) <= size }
+  }
+}
+
 // Chooses the window's first piece.
 pub fn first_cut(settings: ValidSettings, window: Window) -> Cut {
   proved require window.is_valid()
@@ -92,7 +99,9 @@ pub fn first_cut(settings: ValidSettings, window: Window) -> Cut {
 
   spec rest = window.bytes[..window.end_of(0)]
   claim if window.is_file_start and window.is_tiny(settings, 0) {
-    result is :data(size) and window.rounds_up(window.group_place(settings), size)
+    result is :data(size)
+      and window.rounds_up(window.group_place(settings), size)
+      and window.begins_with_group(settings, size)
   } else if zeros.is_run(rest, 0, settings.min_zero_run) {
     result is :zero_run
   } else {
@@ -113,6 +122,7 @@ fn group_size(settings: ValidSettings, window: Window) -> Size {
   proved require window.is_valid() and window.file_end(0) < settings.tiny_file_size
   claim 1 <= result <= min(window.bytes.size, settings.max_size)
   claim window.rounds_up(window.group_place(settings), result)
+  claim window.begins_with_group(settings, result)
 
   var search = Search.new(settings, window.bytes), size: Size = 0, fallback: Size? = none
   for index in 0..=window.file_starts.size {
@@ -162,7 +172,7 @@ spec fn file_limit(settings: ValidSettings, file: [u8], from: Int) -> Int {
 }
 
 // README.md's rule for a piece of a file that isn't tiny.
-spec fn file_piece_size(settings: ValidSettings, file: [u8]) -> Int {
+pub spec fn file_piece_size(settings: ValidSettings, file: [u8]) -> Int {
   limit = file_limit(settings, file, 0)
   if first_mark(settings, file, limit) is some(mark) { return mark }
   if must_end(settings, file, limit) {

@@ -1,0 +1,103 @@
+// Lemmas that carry what cuts.stet claims of a window over to the stream that it's part of.
+
+part of chunker
+
+spec fn Stream.window_at(self, settings: ValidSettings, offset: Int) -> Window {
+  require 0 <= offset < @bytes.size
+
+  bytes = @bytes[offset..].first_items(cuts.window_size(settings))
+  file_starts = @starts_between(offset, offset + bytes.size)
+  Window { offset, bytes, is_file_start: @is_boundary(offset), file_starts }
+}
+
+// The first place from `from` on where a file ends.
+spec fn Stream.boundary_from(self, from: Int) -> Int {
+  require 0 <= from <= @bytes.size
+  claim from <= result <= @bytes.size and @is_boundary(result)
+  claim every at in from..result { not @is_boundary(at) }
+  decreases @bytes.size - from
+
+  if @is_boundary(from) { from } else { @boundary_from(from + 1) }
+}
+
+// A window's file ends where the stream's does, unless the window ends first.
+proof fn a_file_ends_in_the_window(
+  stream: Stream,
+  settings: ValidSettings,
+  offset: Int,
+  index: Int,
+  end: Int,
+) {
+  require 0 <= offset < stream.bytes.size
+
+  spec window = stream.window_at(settings, offset)
+
+  require 0 <= index <= window.file_starts.size
+  require stream.is_in_one_file(offset + window.end_of(index - 1), end), stream.is_boundary(end)
+
+  claim window.is_valid() and window.end_of(index) == min(end - offset, window.bytes.size)
+
+  prove window.is_valid()
+  if index < window.file_starts.size { prove stream.is_boundary(window.file_starts[index]) }
+  if end < offset + window.bytes.size { prove window.file_starts.has(end) }
+}
+
+// What a chunker sees of a file from `offset` on.
+spec fn Stream.seen_of_file(self, settings: ValidSettings, offset: Int, end: Int) -> [u8] {
+  require 0 <= offset <= end <= @bytes.size
+
+  @bytes[offset..min(end, offset + settings.max_size + settings.min_zero_run)]
+}
+
+// Unless a tiny file begins at `offset`, the cut there is decided by the rest of its own file.
+proof fn a_cut_in_a_file(stream: Stream, settings: ValidSettings, offset: Int, end: Int) {
+  require stream.is_in_one_file(offset, end), stream.is_boundary(end)
+  require not stream.is_boundary(offset) or end - offset >= settings.tiny_file_size
+
+  spec rest = stream.seen_of_file(settings, offset, end)
+  claim match stream.cut_at(settings, offset) {
+    :zero_run => zeros.is_run(rest, 0, settings.min_zero_run)
+    :data(size) => not zeros.is_run(rest, 0, settings.min_zero_run)
+      and size == cuts.file_piece_size(settings, rest)
+      and 1 <= size <= min(end - offset, settings.max_size)
+  }
+
+  a_file_ends_in_the_window(stream, settings, offset, 0, end)
+  window = stream.window_at(settings, offset)
+  prove stream.cut_at(settings, offset) == cuts.first_cut(settings, window)
+  prove window.bytes[..window.end_of(0)] == rest
+}
+
+// A piece either lies within one file, or is a group of whole tiny files.
+proof fn a_piece_that_meets_a_file(
+  stream: Stream,
+  settings: ValidSettings,
+  piece: Piece,
+  start: Int,
+  end: Int,
+) {
+  require stream.has_file(start, end), stream.has_piece(settings, piece)
+  require piece.offset < end, start < piece.end()
+  claim if end - start < settings.tiny_file_size and piece.offset <= start {
+    piece.kind is :data and end <= piece.end()
+  } else {
+    start <= piece.offset and piece.end() <= end
+  }
+
+  offset = piece.offset
+  first_end = stream.boundary_from(offset + 1)
+  if not stream.is_boundary(offset) or first_end - offset >= settings.tiny_file_size {
+    a_cut_in_a_file(stream, settings, offset, first_end)
+    prove piece.end() <= first_end
+  } else {
+    window = stream.window_at(settings, offset)
+    a_file_ends_in_the_window(stream, settings, offset, 0, first_end)
+    prove stream.cut_at(settings, offset) == cuts.first_cut(settings, window)
+    prove piece.kind is :data and window.begins_with_group(settings, piece.size)
+    prove start == offset or window.file_starts.has(start)
+    index = (window.file_starts.find(start) else -1) + 1
+    prove window.end_of(index - 1) == start - offset
+    a_file_ends_in_the_window(stream, settings, offset, index, end)
+    prove window.is_tiny(settings, index) and window.end_of(index) <= piece.size
+  }
+}
