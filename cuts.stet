@@ -173,6 +173,8 @@ spec fn file_limit(settings: ValidSettings, file: [u8], from: Int) -> Int {
 
 // README.md's rule for a piece of a file that isn't tiny.
 pub spec fn file_piece_size(settings: ValidSettings, file: [u8]) -> Int {
+  claim every place in 0..result { not zeros.is_run(file, place, settings.min_zero_run) }
+
   limit = file_limit(settings, file, 0)
   if first_mark(settings, file, limit) is some(mark) { return mark }
   if must_end(settings, file, limit) {

@@ -83,3 +83,40 @@ pub proof fn a_large_file_is_cut_the_same_anywhere(
     }
   }
 }
+
+spec fn Stream.has_zeros(self, start: Int, end: Int) -> Bool {
+  @is_in_one_file(start, end) and every at in start..end { @bytes[at] == 0 }
+}
+
+pub proof fn a_long_run_comes_back_whole(
+  stream: Stream,
+  settings: ValidSettings,
+  piece: Piece,
+  start: Int,
+  end: Int,
+) {
+  require stream.has_zeros(start, end), end - start >= settings.min_zero_run
+  require stream.is_boundary(start) or stream.bytes[start - 1] != 0
+  require stream.is_boundary(end) or stream.bytes[end] != 0
+  require stream.has_piece(settings, piece), piece.offset <= start < piece.end()
+  claim piece.kind is :zeros and piece.offset == start and piece.end() == end
+
+  data_stops_before_a_run(stream, settings, piece, start)
+}
+
+pub proof fn only_a_long_run_comes_back_as_zeros(
+  stream: Stream,
+  settings: ValidSettings,
+  piece: Piece,
+) {
+  require stream.has_piece(settings, piece), piece.kind is :zeros
+  claim stream.has_zeros(piece.offset, piece.end()) and piece.size >= settings.min_zero_run
+
+  file_end = stream.boundary_from(piece.offset + 1)
+  a_file_ends_in_the_window(stream, settings, piece.offset, 0, file_end)
+  window = stream.window_at(settings, piece.offset)
+  prove stream.cut_at(settings, piece.offset) == cuts.first_cut(settings, window)
+  a_cut_in_a_file(stream, settings, piece.offset, file_end)
+  rest = stream.seen_of_file(settings, piece.offset, file_end)
+  prove if piece.size < settings.min_zero_run { rest[piece.size] == 0 }
+}

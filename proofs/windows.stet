@@ -20,6 +20,16 @@ spec fn Stream.boundary_from(self, from: Int) -> Int {
   if @is_boundary(from) { from } else { @boundary_from(from + 1) }
 }
 
+// The last place up to `to` where a file begins.
+spec fn Stream.boundary_up_to(self, to: Int) -> Int {
+  require 0 <= to <= @bytes.size
+  claim 0 <= result <= to and @is_boundary(result)
+  claim every at in result + 1..to + 1 { not @is_boundary(at) }
+  decreases to
+
+  if @is_boundary(to) { to } else { @boundary_up_to(to - 1) }
+}
+
 // A window's file ends where the stream's does, unless the window ends first.
 proof fn a_file_ends_in_the_window(
   stream: Stream,
@@ -99,5 +109,26 @@ proof fn a_piece_that_meets_a_file(
     prove window.end_of(index - 1) == start - offset
     a_file_ends_in_the_window(stream, settings, offset, index, end)
     prove window.is_tiny(settings, index) and window.end_of(index) <= piece.size
+  }
+}
+
+// No data piece holds the first byte of a long run.
+proof fn data_stops_before_a_run(
+  stream: Stream,
+  settings: ValidSettings,
+  piece: Piece,
+  start: Int,
+) {
+  require stream.has_zeros(start, start + settings.min_zero_run)
+  require stream.has_piece(settings, piece), piece.offset <= start < piece.end()
+  claim piece.kind is :zeros
+
+  (file_start, file_end) = (stream.boundary_up_to(start), stream.boundary_from(start + 1))
+  prove start + settings.min_zero_run <= file_end and stream.has_file(file_start, file_end)
+  a_piece_that_meets_a_file(stream, settings, piece, file_start, file_end)
+  a_cut_in_a_file(stream, settings, piece.offset, file_end)
+  if piece.kind is :data {
+    rest = stream.seen_of_file(settings, piece.offset, file_end)
+    prove zeros.is_run(rest, start - piece.offset, settings.min_zero_run)
   }
 }
