@@ -15,6 +15,20 @@ spec fn Stream.has_file(self, start: Int, end: Int) -> Bool {
   @is_in_one_file(start, end) and @is_boundary(start) and @is_boundary(end)
 }
 
+// Whether the byte at `offset` is in a file that isn't tiny, and that ends at `end`.
+spec fn Stream.is_in_large_file(self, settings: ValidSettings, offset: Int, end: Int) -> Bool {
+  offset < end and any start in 0..offset + 1 {
+    @has_file(start, end) and end - start >= settings.tiny_file_size
+  }
+}
+
+// What a chunker sees of a file from `offset` on.
+spec fn Stream.seen_of_file(self, settings: ValidSettings, offset: Int, end: Int) -> [u8] {
+  require 0 <= offset <= end <= @bytes.size
+
+  @bytes[offset..min(end, offset + settings.max_size + settings.min_zero_run)]
+}
+
 spec fn Piece.end(self) -> Int { @offset + @size }
 
 pub proof fn a_tiny_file_is_never_split(
@@ -82,6 +96,30 @@ pub proof fn a_large_file_is_cut_the_same_anywhere(
       prove stream.bytes[at - shift] == 0
     }
   }
+}
+
+// A data piece of a large file depends only on the next `max_size + min_zero_run` bytes of that
+// file. So an edit moves no cut that's further before it than that, and once a cut after the edit
+// falls where one did before, so do the rest.
+pub proof fn a_cut_depends_only_on_the_next_bytes(
+  stream: Stream,
+  other: Stream,
+  settings: ValidSettings,
+  piece: Piece,
+  moved: Piece,
+  end: Int,
+  other_end: Int,
+) {
+  require stream.is_in_large_file(settings, piece.offset, end)
+  require other.is_in_large_file(settings, moved.offset, other_end)
+  require stream.seen_of_file(settings, piece.offset, end)
+    == other.seen_of_file(settings, moved.offset, other_end)
+  require stream.has_piece(settings, piece), piece.kind is :data
+  require moved.kind is :data, moved.size == piece.size
+  claim other.has_piece(settings, moved)
+
+  a_cut_in_a_file(stream, settings, piece.offset, end)
+  a_cut_in_a_file(other, settings, moved.offset, other_end)
 }
 
 spec fn Stream.has_zeros(self, start: Int, end: Int) -> Bool {

@@ -52,13 +52,6 @@ proof fn a_file_ends_in_the_window(
   if end < offset + window.bytes.size { prove window.file_starts.has(end) }
 }
 
-// What a chunker sees of a file from `offset` on.
-spec fn Stream.seen_of_file(self, settings: ValidSettings, offset: Int, end: Int) -> [u8] {
-  require 0 <= offset <= end <= @bytes.size
-
-  @bytes[offset..min(end, offset + settings.max_size + settings.min_zero_run)]
-}
-
 // Unless a tiny file begins at `offset`, the cut there is decided by the rest of its own file.
 proof fn a_cut_in_a_file(stream: Stream, settings: ValidSettings, offset: Int, end: Int) {
   require stream.is_in_one_file(offset, end), stream.is_boundary(end)

@@ -56,3 +56,17 @@ test "the cuts are the model's at the sizes that clients use" (seed: Int) {
   stream = any_stream(edit rng, settings)
   expect cut(settings, stream) == model.pieces(settings, stream)
 }
+
+test "with the default sizes, small edits cost no more than two average pieces each" {
+  before = noise(1, 8_000_000)
+  edit_size = each(-100, 1, 100)
+
+  // Each of eight edits inserts that many bytes, or removes them.
+  var after = copy before
+  for at in reverse 500_000..before.size by 1_000_000 {
+    after.replace_range(at, at + max(-edit_size, 0), noise(at, max(edit_size, 0)))
+  }
+
+  settings = Settings {}
+  expect 1 <= new_bytes(settings, [before], [after]) <= 8 * 2 * settings.average_size
+}
