@@ -50,6 +50,8 @@ pub fn encode(progress: Progress) -> [u8; checkpoint_size] {
 }
 
 pub fn decode(bytes: [u8]) -> Progress fails CheckpointProblem {
+  claim if succeeds { encode(result)[..] == bytes }
+
   if bytes.size != checkpoint_size { fail :damaged }
   if bytes.load_le32(crc_at) != crc.crc32(0, bytes[..crc_at]) { fail :damaged }
   if bytes[0] != version { fail :other_version }

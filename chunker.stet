@@ -96,6 +96,8 @@ export fn Chunker.new(settings: Settings) -> Chunker fails SettingsProblem {
 // Takes up an interrupted stream, with the settings that it had. Push the same stream again, from
 // `push_offset` on, and `next` returns the pieces that it hadn't returned before the checkpoint.
 export fn Chunker.resume(checkpoint: [u8]) -> Chunker fails CheckpointProblem {
+  // It accepts only what this version writes, so not a checkpoint of another size or version.
+  claim if succeeds { result.checkpoint()[..] == checkpoint }
   claim if succeeds { result.is_collected() and result.buffer.is_empty() }
 
   Chunker { progress: checkpoints.decode(checkpoint) }
@@ -163,6 +165,8 @@ export fn Chunker.next(edit self) -> Piece? {
   claim if result is some(piece) {
     piece.offset == (old self).owed_offset() and piece.size == @contents(result).size
   }
+
+  claim @piece_bytes().is_empty() or result is some(piece) and piece.kind is :data
 
   // Every piece fits.
   claim if result is some(piece) {

@@ -1,3 +1,5 @@
+import crc
+
 const fixed_size = Settings {
   min_size: 4,
   average_size: 4,
@@ -43,4 +45,28 @@ test "the buffer stays small if the pieces are collected" {
     expect chunker.buffer.size <= 2 * cuts.window_size(fixed_size) + 3
     expect chunker.file_starts.size <= 5
   }
+}
+
+test "sizes are accepted right up to their limits" {
+  size = each(u32(1), u32.max_value())
+  settings = Settings {
+    min_size: each(1, size),
+    average_size: size,
+    max_size: size,
+    tiny_file_size: each(0, size),
+    min_zero_run: size,
+  }
+
+  var chunker = Chunker.resume(Chunker.new(settings).checkpoint())
+  chunker.push("a")
+  chunker.finish()
+  expect chunker.next() == Piece { kind: :data, offset: 0, size: 1 }
+}
+
+test "resume says why it refuses a checkpoint" {
+  var bytes = Chunker.new(fixed_size).checkpoint()
+  bytes[0] = each(u8(0), 2)
+  expect Chunker.resume(bytes) fails :damaged
+  bytes.store_le32(38, crc.crc32(0, bytes[..38]))
+  expect Chunker.resume(bytes) fails :other_version
 }

@@ -129,6 +129,21 @@ pub fn resume_follows(chunker: Chunker, stream: Stream) -> Chunker {
   Chunker.resume(chunker.checkpoint())
 }
 
+pub proof fn resume_refuses_a_changed_byte(
+  chunker: Chunker,
+  bytes: [u8; checkpoint_size],
+  at: Size,
+) {
+  spec saved = chunker.checkpoint()
+
+  require at < checkpoint_size and bytes[at] != saved[at]
+  require every i in 0..checkpoint_size { i == at or bytes[i] == saved[i] }
+
+  claim not (Chunker.resume(bytes) returns _)
+
+  checkpoints.a_changed_byte_is_noticed(chunker.progress, bytes, at)
+}
+
 pub fn next_follows(edit chunker: Chunker, stream: Stream) -> Piece? {
   proved require chunker.follows(stream)
   claim chunker.follows(stream)
