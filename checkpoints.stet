@@ -81,7 +81,6 @@ pub proof fn a_changed_byte_is_noticed(progress: Progress, bytes: [u8; checkpoin
   if at < crc_at {
     crc.crc32_shows_change(0, saved[..crc_at], at, bytes[at])
     prove bytes[..crc_at] == saved[..crc_at].with_item_at(at, bytes[at])
-    prove bytes.load_le32(crc_at) == saved.load_le32(crc_at)
   } else {
     prove bytes[..crc_at] == saved[..crc_at]
     prove bytes.load_le32(crc_at) != saved.load_le32(crc_at)

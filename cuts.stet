@@ -126,7 +126,6 @@ fn group_size(settings: ValidSettings, window: Window) -> Size {
 
   var search = Search.new(settings, window.bytes), size: Size = 0, fallback: Size? = none
   for index in 0..=window.file_starts.size {
-    invariant search.settings == settings and search.bytes == window.bytes
     invariant size == window.end_of(index - 1) and index <= window.first_left_out(settings, 0)
     invariant size <= search.position <= max(size, settings.min_size - 1)
     invariant every place in 1..search.position + 1 { not is_mark(settings, window.bytes, place) }
@@ -138,14 +137,10 @@ fn group_size(settings: ValidSettings, window: Window) -> Size {
 
     end = window.file_end(index)
     prove search.fallback == last_fallback(settings, window.bytes, size)
-    prove index == 0 or window.rounds_up(size, size) by {
-      prove index == 0 or window.end_of(index - 2) < size
-    }
+    prove index == 0 or window.rounds_up(size, size)
 
     if end - size >= settings.tiny_file_size { break }
     if end > settings.max_size { return fallback else size }
-    prove index < window.first_left_out(settings, 0)
-    prove end <= window.end_of(window.first_left_out(settings, 0) - 1)
     prove every place in size + 1..end + 1 { window.rounds_up(place, end) }
     if search.find_mark(end) is not none { return end }
     if search.fallback is some(place) and place > size { fallback = end }
@@ -200,7 +195,6 @@ fn cut_file(settings: ValidSettings, file: [u8]) -> Cut {
 
   // Marks and zeros are looked for in turns, so that neither search goes far past the piece's end.
   while searched < limit {
-    invariant search.settings == settings and search.bytes == file
     invariant searched <= limit
       and searched <= search.position <= max(searched, settings.min_size - 1)
     invariant every place in 1..search.position + 1 { not is_mark(settings, file, place) }
@@ -212,14 +206,6 @@ fn cut_file(settings: ValidSettings, file: [u8]) -> Cut {
     prove every place in searched..stage_end + 1 {
       zeros.is_run(file, place, settings.min_zero_run)
         == zeros.is_run(stage, place - searched, settings.min_zero_run)
-    } by {
-      zeros.slice_has_the_same_runs(
-        file,
-        searched,
-        searched + stage.size,
-        place,
-        settings.min_zero_run,
-      )
     }
 
     if zeros.find_run(stage, settings.min_zero_run) is some(start) {

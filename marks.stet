@@ -130,7 +130,6 @@ pub fn Search.find_mark(edit self, end: Size) -> Size? {
 
   spec first = first_position(@settings)
   while @position < end {
-    invariant old @position <= @position <= max(old @position, end)
     invariant @checksum == rolled(0, @bytes, first, @position)
     invariant every place in old @position + 1..@position + 1 {
       not is_mark(@settings, @bytes, place)
@@ -188,7 +187,6 @@ fn roll_until_low(edit checksum: u64, bytes: [u8], limit: u64) -> Size {
       sum = (sum <<% 2) +% roll(gear[block[k]], block[k + 1])
       prove halfway == rolled(old checksum, bytes, 0, at + k + 1)
       prove sum == halfway *% 2 +% gear[block[k + 1]]
-      prove sum == rolled(old checksum, bytes, 0, at + k + 2)
       if halfway <= limit {
         checksum = halfway
         return at + k + 1

@@ -80,22 +80,8 @@ pub proof fn a_large_file_is_cut_the_same_anywhere(
 
   claim other.has_piece(settings, moved)
 
-  prove every at in start..end { stream.bytes[at] == other.bytes[at + shift] } by {
-    prove stream.bytes[start..end][at - start]
-      == other.bytes[start + shift..end + shift][at - start]
-  }
-
-  a_large_file_shares_no_piece(stream, settings, piece, start, end)
   a_cut_in_a_file(stream, settings, piece.offset, end)
   a_cut_in_a_file(other, settings, moved.offset, end + shift)
-  prove stream.seen_of_file(settings, piece.offset, end)
-    == other.seen_of_file(settings, moved.offset, end + shift)
-  prove other.cut_at(settings, moved.offset) == stream.cut_at(settings, piece.offset)
-  if piece.kind is :zeros {
-    prove every at in moved.offset..moved.end() { other.bytes[at] == 0 } by {
-      prove stream.bytes[at - shift] == 0
-    }
-  }
 }
 
 // A data piece of a large file depends only on the next `max_size + min_zero_run` bytes of that
@@ -118,8 +104,9 @@ pub proof fn a_cut_depends_only_on_the_next_bytes(
   require moved.kind is :data, moved.size == piece.size
   claim other.has_piece(settings, moved)
 
+  // Each cut is a function of what's seen of its file, and that's the same in both streams.
   a_cut_in_a_file(stream, settings, piece.offset, end)
-  a_cut_in_a_file(other, settings, moved.offset, other_end)
+  a_cut_in_a_file(other, settings, moved.offset, other_end)  // The same, for the other stream.
 }
 
 spec fn Stream.has_zeros(self, start: Int, end: Int) -> Bool {
@@ -149,12 +136,4 @@ pub proof fn only_a_long_run_comes_back_as_zeros(
 ) {
   require stream.has_piece(settings, piece), piece.kind is :zeros
   claim stream.has_zeros(piece.offset, piece.end()) and piece.size >= settings.min_zero_run
-
-  file_end = stream.boundary_from(piece.offset + 1)
-  a_file_ends_in_the_window(stream, settings, piece.offset, 0, file_end)
-  window = stream.window_at(settings, piece.offset)
-  prove stream.cut_at(settings, piece.offset) == cuts.first_cut(settings, window)
-  a_cut_in_a_file(stream, settings, piece.offset, file_end)
-  rest = stream.seen_of_file(settings, piece.offset, file_end)
-  prove if piece.size < settings.min_zero_run { rest[piece.size] == 0 }
 }

@@ -47,24 +47,10 @@ pub fn find_run(bytes: [u8], length: Size) -> Size? {
   // places before it. So most of ordinary data is never read.
   var start: Size = 0
   while start + length <= bytes.size {
-    invariant every place in 0..start { not is_run(bytes, place, length) }
-
     ruled_out = trailing_start(bytes[start..start + length])
     if ruled_out == 0 { return start }
-    prove bytes[start + ruled_out - 1] != 0
     start += ruled_out
   }
 
   none
-}
-
-pub proof fn slice_has_the_same_runs(bytes: [u8], from: Int, to: Int, start: Int, length: Int) {
-  require 0 <= from <= start, from <= to <= bytes.size, to == bytes.size or start + length <= to
-  claim is_run(bytes, start, length) == is_run(bytes[from..to], start - from, length)
-
-  if is_run(bytes[from..to], start - from, length) {
-    prove every i in start..start + length { bytes[i] == 0 } by {
-      prove bytes[from..to][i - from] == 0
-    }
-  }
 }

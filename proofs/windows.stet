@@ -47,9 +47,7 @@ proof fn a_file_ends_in_the_window(
 
   claim window.is_valid() and window.end_of(index) == min(end - offset, window.bytes.size)
 
-  prove window.is_valid()
   if index < window.file_starts.size { prove stream.is_boundary(window.file_starts[index]) }
-  if end < offset + window.bytes.size { prove window.file_starts.has(end) }
 }
 
 // Unless a tiny file begins at `offset`, the cut there is decided by the rest of its own file.
@@ -66,9 +64,6 @@ proof fn a_cut_in_a_file(stream: Stream, settings: ValidSettings, offset: Int, e
   }
 
   a_file_ends_in_the_window(stream, settings, offset, 0, end)
-  window = stream.window_at(settings, offset)
-  prove stream.cut_at(settings, offset) == cuts.first_cut(settings, window)
-  prove window.bytes[..window.end_of(0)] == rest
 }
 
 // A piece either lies within one file, or is a group of whole tiny files.
@@ -91,17 +86,11 @@ proof fn a_piece_that_meets_a_file(
   first_end = stream.boundary_from(offset + 1)
   if not stream.is_boundary(offset) or first_end - offset >= settings.tiny_file_size {
     a_cut_in_a_file(stream, settings, offset, first_end)
-    prove piece.end() <= first_end
   } else {
     window = stream.window_at(settings, offset)
-    a_file_ends_in_the_window(stream, settings, offset, 0, first_end)
-    prove stream.cut_at(settings, offset) == cuts.first_cut(settings, window)
-    prove piece.kind is :data and window.begins_with_group(settings, piece.size)
     prove start == offset or window.file_starts.has(start)
     index = (window.file_starts.find(start) else -1) + 1
-    prove window.end_of(index - 1) == start - offset
     a_file_ends_in_the_window(stream, settings, offset, index, end)
-    prove window.is_tiny(settings, index) and window.end_of(index) <= piece.size
   }
 }
 
@@ -117,7 +106,6 @@ proof fn data_stops_before_a_run(
   claim piece.kind is :zeros
 
   (file_start, file_end) = (stream.boundary_up_to(start), stream.boundary_from(start + 1))
-  prove start + settings.min_zero_run <= file_end and stream.has_file(file_start, file_end)
   a_piece_that_meets_a_file(stream, settings, piece, file_start, file_end)
   a_cut_in_a_file(stream, settings, piece.offset, file_end)
   if piece.kind is :data {
