@@ -23,6 +23,8 @@ cuts, so changing one after backups exist costs their deduplication.
 5. **I don't pay twice for what hasn't changed.** A file that isn't tiny is cut the same way
    whatever is around it, and a small edit tends to change only the pieces near it.
 6. **I don't upload long runs of zeros.** Each one comes back whole, as a length.
+7. **An upgrade doesn't move my cuts unannounced.** The same settings and stream give the same cuts
+   in every release whose checkpoints have the same version.
 
 ## Other rules
 - Empty files, and saying twice that a file begins, have no effect on the cuts.

@@ -92,21 +92,48 @@ is a single byte. Pushes are copied, so push a large file in blocks.
 
 ## What's proved
 
-These hold for all settings and streams. The claims are in chunker.stet, laws.stet and
-checkpoints.stet.
+These hold for all settings and streams. Those that compare a chunker with its whole stream, in
+laws.stet and savings.stet, cover streams of up to 256 TiB, and assume that the client pushes that
+stream and calls `begin_file` where its files begin.
 
+**Your data** (chunker.stet, laws.stet, checkpoints.stet)
 - The pieces, in order, are exactly the bytes that were pushed, and after `finish` none is held back.
 - No piece is empty, and no data piece is longer than the maximum.
 - The pieces depend only on the settings, the bytes and where files begin, and not on the sizes of the
   pushes or on when the pieces are collected.
 - Resuming from a checkpoint, whenever it was made, gives the same remaining pieces as an
-  uninterrupted run. A checkpoint with any one byte changed is refused.
+  uninterrupted run. A checkpoint with any one byte changed is refused, and so is one of another size
+  or version number.
 - No call panics, given enough memory, and `next` always returns.
+
+**What you upload** (savings.stet)
+- A tiny file is never split.
+- A file that isn't tiny shares no piece with another, and is cut the same way whatever is around it.
+- Each of its data pieces depends only on the `max_size + min_zero_run` bytes of the file from the
+  piece's start. So an edit can't change a data piece that begins at least that far before it, and
+  once a cut after the edit falls where one did before, so do the rest.
+- Every long run of zeros comes back whole, as one length, and nothing shorter comes back as a length.
+
+**Where it cuts** (cuts.stet, marks.stet)
+- Each cut is the one that "Where it cuts" gives for the next `max_size + min_zero_run` bytes, which
+  are all that a chunker looks at. That includes the checksum and how often it gives marks and
+  fallbacks, but takes its table of 256 random numbers as given.
+
+**Memory** (chunker.stet)
+- If you collect the pieces after each push, a chunker keeps at most twice `max_size + min_zero_run`
+  bytes plus that push, and remembers only the files that begin in those or just after them.
 
 ## What's only tested
 
-- That the cuts are where "Where it cuts" says, including that every long run of zeros is found. They
-  are compared with a plain model, tests/model.tests, on generated streams.
-- That a file is cut the same way whatever is around it, and that an edit changes few pieces.
+- That cuts don't move between releases. tests/known_cuts.tests holds the cuts that version 1 makes in
+  known streams, with the default sizes and three others. They cover the defaults and the checksum's
+  table too. If they have to change, it's up to the programmer to raise the checkpoints' version.
+- That looking at the whole stream would give the same cuts. They are compared with a plain model,
+  tests/model.tests, on generated streams, from the smallest sizes to above the defaults.
+- That pieces have about the average size, and that after an edit the cuts soon fall where they did.
+  Both depend on the data.
+- That the settings which are accepted are those in the table above.
 - That other damage to a checkpoint is noticed. Its CRC-32 is no defense against forgery.
-- The limit on memory, and the C callers, which run on real files and on streams of 5 GiB.
+- What's allocated for the bytes that are kept, and that dropping a chunker frees it.
+  [hosts/c/memory.c](hosts/c/memory.c) counts it in the built library, at real sizes.
+- The C callers, which run on real files and on streams of 5 GiB.

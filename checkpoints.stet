@@ -10,7 +10,8 @@ import ./settings { Settings, ValidSettings }
 
 export const checkpoint_size = 42
 
-// This has to change if the layout does, or if any rule for cutting does.
+// This has to change if the layout does, or if any rule for cutting does, which
+// tests/known_cuts.tests notices.
 const version = 1
 
 const crc_at = checkpoint_size - 4
