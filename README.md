@@ -102,8 +102,8 @@ stream and calls `begin_file` where its files begin.
 - The pieces depend only on the settings, the bytes and where files begin, and not on the sizes of the
   pushes or on when the pieces are collected.
 - Resuming from a checkpoint, whenever it was made, gives the same remaining pieces as an
-  uninterrupted run. A checkpoint with any one byte changed is refused, and so is one of another size
-  or version number.
+  uninterrupted run. A checkpoint with any one byte changed is refused, and so is anything else
+  that this version couldn't have written.
 - No call panics, given enough memory, and `next` always returns.
 
 **What you upload** (savings.stet)
