@@ -33,3 +33,10 @@ cut -d' ' -f4 whole | sort | comm -13 - alone >new
 is_refused --resume "ff${checkpoint#??}" "$@" || fail "a damaged checkpoint is refused"
 is_refused --resume "$checkpoint" large || fail "files that end before the checkpoint are refused"
 is_refused missing || fail "a missing file is reported"
+
+# Linux says that this file is empty, though it isn't.
+if [ -r /proc/version ]; then
+  "$pieces" /proc/version large >whole
+  "$pieces" --resume "$(sed -n 3p whole | cut -d' ' -f5)" /proc/version large >rest
+  tail -n +4 whole | cmp -s - rest || fail "resuming skips a file whose reported size is wrong"
+fi
