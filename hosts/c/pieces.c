@@ -44,19 +44,30 @@ static void print_ready_pieces(chunker_Chunker *chunker) {
   }
 }
 
+// Moves past the first `count` bytes of a file, or all that it has, and returns how many that was.
+// A pipe, a device or a file that the system makes up may report any size, so that's only a hint.
+static int64_t skip_bytes(FILE *file, const char *path, int64_t count) {
+  struct stat status;
+  if (fstat(fileno(file), &status) != 0) die(path, strerror(errno));
+
+  // Seek as far as the size allows, if there really is a byte there.
+  int64_t skipped = 0, guess = count < status.st_size ? count : status.st_size;
+  if (guess > 0 && fseeko(file, guess - 1, SEEK_SET) == 0) {
+    if (getc(file) != EOF) skipped = guess;
+    else if (fseeko(file, 0, SEEK_SET) != 0) die(path, strerror(errno));
+  }
+
+  while (skipped < count && getc(file) != EOF) skipped++;
+  if (ferror(file)) die(path, strerror(errno));
+  return skipped;
+}
+
 // Pushes a file, apart from its first `skip` bytes. Returns how many are still to be skipped.
 static int64_t push_file(chunker_Chunker *chunker, const char *path, int64_t skip) {
   FILE *file = fopen(path, "rb");
   if (!file) die(path, strerror(errno));
 
-  int64_t skipped = 0;
-  if (skip > 0) {
-    struct stat status;
-    if (fstat(fileno(file), &status) != 0) die(path, strerror(errno));
-    skipped = skip < status.st_size ? skip : status.st_size;
-    if (fseeko(file, skipped, SEEK_SET) != 0) die(path, strerror(errno));
-  }
-
+  int64_t skipped = skip_bytes(file, path, skip);
   chunker_Chunker_begin_file(chunker);
   static uint8_t block[128 * 1024];
   size_t size;
