@@ -13,3 +13,6 @@ dist/large
 
 compile memory
 dist/memory
+
+compile speed
+dist/speed

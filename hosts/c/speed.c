@@ -1,0 +1,103 @@
+// Checks that awkward data isn't cut many times more slowly than random data is.
+#include <stdio.h>
+#include <stdlib.h>
+#include <time.h>
+#include "chunker.h"
+
+enum { KIB = 1024, MIB = 1024 * KIB, STREAM_SIZE = 16 * MIB, PUSH_SIZE = 128 * KIB };
+
+// A stream may take this many times as long as random data does with the default sizes. Each of its
+// pieces counts as PIECE_COST more bytes.
+enum { SLOWEST = 20, PIECE_COST = 100 };
+
+static uint8_t stream[STREAM_SIZE];
+
+static void expect(bool is_true, const char *what) {
+  if (is_true) return;
+  fprintf(stderr, "FAILED: %s\n", what);
+  exit(1);
+}
+
+// Returns a random byte that isn't zero.
+static uint8_t random_byte(void) {
+  static uint64_t state = 1;
+  state = state * 0x5851f42d4c957f2d + 1;
+  return (uint8_t)(1 + (state >> 32) % 255);
+}
+
+// Cuts the front of the stream, and returns the number of pieces.
+static size_t cut(chunker_Settings settings, size_t size) {
+  chunker_ChunkerOrSettingsProblem made = chunker_Chunker_new(&settings);
+  expect(made.kind == chunker_ChunkerOrSettingsProblem_ok, "the settings are accepted");
+
+  size_t count = 0;
+  for (size_t at = 0; at < size; at += PUSH_SIZE) {
+    bool is_last = size - at <= PUSH_SIZE;
+    chunker_Bytes bytes = {stream + at, is_last ? size - at : PUSH_SIZE};
+    expect(chunker_Chunker_push(&made.ok, bytes).kind == chunker_NothingOrPushProblem_ok, "a push is accepted");
+    if (is_last) chunker_Chunker_finish(&made.ok);
+    while (chunker_Chunker_next(&made.ok).is_some) count++;
+  }
+
+  chunker_drop_Chunker(&made.ok);
+  return count;
+}
+
+// Returns the processor's time for each byte. It's the best of three, since the machine may be busy.
+static double time_per_byte(chunker_Settings settings) {
+  double best = 0;
+  for (int i = 0; i < 3; i++) {
+    clock_t start = clock();
+    size_t count = cut(settings, STREAM_SIZE);
+    double time = (double)(clock() - start) / (double)(STREAM_SIZE + PIECE_COST * count);
+    if (i == 0 || time < best) best = time;
+  }
+  return best;
+}
+
+// Fills the stream with random bytes and runs of zeros in turn.
+static void alternate(size_t noise_size, size_t run_size) {
+  for (size_t at = 0; at < STREAM_SIZE; at++) {
+    stream[at] = at % (noise_size + run_size) < noise_size ? random_byte() : 0;
+  }
+}
+
+// Repeats a record of 64 bytes that ends with a mark, so that the pieces are as short as can be.
+static void repeat_a_mark(chunker_Settings settings) {
+  chunker_Settings probe = settings;
+  probe.min_size = 64;
+  probe.average_size = settings.average_size - settings.min_size + 64;
+  do {
+    for (size_t at = 0; at <= 64; at++) stream[at] = random_byte();
+  } while (cut(probe, 65) == 1);
+
+  for (size_t at = 64; at < STREAM_SIZE; at++) stream[at] = stream[at - 64];
+}
+
+static double usual_time;
+static bool is_any_slow;
+
+static void check(const char *name, chunker_Settings settings) {
+  double ratio = time_per_byte(settings) / usual_time;
+  printf("%-18s sizes %5u %5u %7u, runs from %7u: %6.1f times as long\n", name, settings.min_size,
+         settings.average_size, settings.max_size, settings.min_zero_run, ratio);
+  if (ratio > SLOWEST) is_any_slow = true;
+}
+
+int main(void) {
+  alternate(1, 0);
+  usual_time = time_per_byte(chunker_default_settings());
+
+  alternate(4 * MIB, 4 * MIB - 1);
+  check("nearly long runs", (chunker_Settings){
+    .min_size = 256, .average_size = KIB, .max_size = 4 * MIB, .min_zero_run = 4 * MIB,
+  });
+
+  chunker_Settings short_runs = {
+    .min_size = 64, .average_size = 64 * KIB, .max_size = 256 * KIB, .min_zero_run = 16,
+  };
+  repeat_a_mark(short_runs);
+  check("a repeated mark", short_runs);
+
+  expect(!is_any_slow, "no stream is many times slower than random data");
+}
