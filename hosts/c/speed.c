@@ -88,16 +88,30 @@ int main(void) {
   alternate(1, 0);
   usual_time = time_per_byte(chunker_default_settings());
 
-  alternate(4 * MIB, 4 * MIB - 1);
-  check("nearly long runs", (chunker_Settings){
-    .min_size = 256, .average_size = KIB, .max_size = 4 * MIB, .min_zero_run = 4 * MIB,
-  });
-
-  chunker_Settings short_runs = {
-    .min_size = 64, .average_size = 64 * KIB, .max_size = 256 * KIB, .min_zero_run = 16,
+  // min_size, average_size and max_size.
+  static const uint32_t sizes[][3] = {
+    {16 * KIB, 64 * KIB, 256 * KIB},
+    {64, 64 * KIB, 256 * KIB},
+    {256, KIB, 4 * MIB},
+    {2 * KIB, 8 * KIB, 4 * MIB},
+    {64, MIB, 4 * MIB},
   };
-  repeat_a_mark(short_runs);
-  check("a repeated mark", short_runs);
+
+  for (size_t i = 0; i < sizeof sizes / sizeof *sizes; i++) {
+    chunker_Settings settings = {.min_size = sizes[i][0], .average_size = sizes[i][1], .max_size = sizes[i][2]};
+    uint32_t runs[] = {16, 16 * KIB, settings.max_size};
+    for (size_t k = 0; k < sizeof runs / sizeof *runs; k++) {
+      size_t run = settings.min_zero_run = runs[k];
+      alternate(run, run - 1);
+      check("nearly long runs", settings);
+      alternate(1, run - 1);
+      check("nearly all zeros", settings);
+      alternate(1, run);
+      check("just long runs", settings);
+      repeat_a_mark(settings);
+      check("a repeated mark", settings);
+    }
+  }
 
   expect(!is_any_slow, "no stream is many times slower than random data");
 }
