@@ -81,8 +81,7 @@ A rolling checksum of the piece's last 64 bytes picks out *marks*, and four time
 ## Speed and memory
 
 With the defaults and pushes of 128 KiB, one core of a 2.1 GHz Xeon cuts about 1.5 GB/s of random
-data or of 500-byte files, and about 10 GB/s of zeros ([hosts/c/large.c](hosts/c/large.c)). Nearly
-empty data is slower if `min_zero_run` is far above `average_size`.
+data or of 500-byte files, and about 5 GB/s of zeros ([hosts/c/large.c](hosts/c/large.c)).
 
 A chunker holds back `max_size + min_zero_run` bytes before it chooses a cut. If you collect the
 pieces after each push, it keeps at most twice that, plus one push, and 8 bytes for each file in
@@ -136,4 +135,6 @@ stream and calls `begin_file` where its files begin.
 - That other damage to a checkpoint is noticed. Its CRC-32 is no defense against forgery.
 - What's allocated for the bytes that are kept, and that dropping a chunker frees it.
   [hosts/c/memory.c](hosts/c/memory.c) counts it in the built library, at real sizes.
+- That awkward data is never many times slower than random data. [hosts/c/speed.c](hosts/c/speed.c)
+  times four kinds of it with 15 settings.
 - The C callers, which run on real files and on streams of 5 GiB.

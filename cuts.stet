@@ -193,7 +193,8 @@ fn cut_file(settings: ValidSettings, file: [u8]) -> Cut {
   limit = min(file.size, settings.max_size)
   var search = Search.new(settings, file), searched: Size = 0
 
-  // Marks and zeros are looked for in turns, so that neither search goes far past the piece's end.
+  // Marks and zeros are looked for in turns, in stages that double in size, so that neither search
+  // goes far past the piece's end however short the piece is.
   while searched < limit {
     invariant searched <= limit
       and searched <= search.position <= max(searched, settings.min_size - 1)
@@ -201,8 +202,11 @@ fn cut_file(settings: ValidSettings, file: [u8]) -> Cut {
     invariant searched == 0
       or every place in 0..searched + 1 { not zeros.is_run(file, place, settings.min_zero_run) }
 
-    stage_end = min(searched + settings.average_size + settings.min_zero_run, limit)
-    stage = file.first_items(stage_end + settings.min_zero_run)[searched..]
+    stage_end = min(2 * searched + settings.min_size, limit)
+
+    // A run that begins in this stage can only go on into the zeros that come straight after it.
+    overhang = zeros.count_leading(file[stage_end..].first_items(settings.min_zero_run))
+    stage = file[searched..stage_end + overhang]
     prove every place in searched..stage_end + 1 {
       zeros.is_run(file, place, settings.min_zero_run)
         == zeros.is_run(stage, place - searched, settings.min_zero_run)
