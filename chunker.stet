@@ -125,8 +125,12 @@ export fn Chunker.begin_file(edit self) {
 // fails changes nothing.
 export fn Chunker.push(edit self, bytes: [u8]) fails PushProblem {
   claim fails == (old @is_finished or old @push_offset() + bytes.size > Int.max_value())
+  claim (fails :finished) == old @is_finished
   claim if fails { identical(self, old self) } else { @owed() == (old self).owed() + bytes }
   claim @progress == old @progress and @is_finished == old @is_finished
+
+  // A client may push before it asks for the latest piece's bytes.
+  claim @piece_bytes() == (old self).piece_bytes()
 
   // Memory doesn't grow with the stream.
   claim if succeeds and (old self).is_collected() { @buffer.size <= 2 * @hold_limit() + bytes.size }

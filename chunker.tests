@@ -26,6 +26,16 @@ test "a push after the end is refused, and loses nothing" {
   expect chunker.next() is none
 }
 
+test "the latest piece's bytes can still be asked for after a push" {
+  var chunker = Chunker.new(fixed_size)
+  chunker.push("abcdefghijklm")
+  for piece in ["abcd", "efgh", "ijkl"] {
+    expect chunker.next() is not none
+    chunker.push("n")
+    expect chunker.piece_bytes() == piece
+  }
+}
+
 test "a stream can reach the last offset, but not pass it" {
   var chunker = Chunker { progress: Progress { settings: fixed_size, offset: Int.max_value() - 3 } }
   expect chunker.push("abcd") fails :too_long
