@@ -1,6 +1,7 @@
 // Resuming from checkpoints.
 
 import random
+import ../checkpoints { Progress }
 import ../chunker { Chunker, Piece }
 import ./client { any_settings, any_stream, collect, cut, noise, push, small, stream_of }
 
@@ -23,6 +24,25 @@ test "a backup that's interrupted again and again has the same cuts" (seed: Int)
       push(edit chunker, stream, rng.between(0, settings.max_size))
       is_finished = chunker.push_offset() == stream.bytes.size
       if is_finished { chunker.finish() }
+    }
+  }
+
+  expect pieces == cut(settings, stream)
+}
+
+// The laws only cover streams that would fit in memory.
+test "the cuts are the same far into a backup, right up to the last offset" (seed: Int) {
+  var rng = random.new(seed)
+  settings = any_settings(edit rng)
+  stream = any_stream(edit rng, settings)
+  base = each((1 << 48) - 10, Int.max_value() - stream.bytes.size)
+  var chunker = Chunker.resume(checkpoints.encode(Progress { settings, offset: base }))
+  var pieces = List<Piece>()
+  for at in 0..=stream.bytes.size {
+    if stream.file_starts.has(at) { chunker.begin_file() }
+    if at < stream.bytes.size { chunker.push([stream.bytes[at]]) } else { chunker.finish() }
+    while chunker.next() is some(piece) {
+      pieces.push(Piece { ..piece, offset: piece.offset - base })
     }
   }
 
