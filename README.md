@@ -97,12 +97,13 @@ stream and calls `begin_file` where its files begin.
 
 **Your data** (chunker.stet, laws.stet, checkpoints.stet)
 - The pieces, in order, are exactly the bytes that were pushed, and after `finish` none is held back.
+  Until you call `next` again, `piece_bytes` gives the latest piece's bytes, even after a push.
 - No piece is empty, and no data piece is longer than the maximum.
 - The pieces depend only on the settings, the bytes and where files begin, and not on the sizes of the
   pushes or on when the pieces are collected.
 - Resuming from a checkpoint, whenever it was made, gives the same remaining pieces as an
-  uninterrupted run. A checkpoint with any one byte changed is refused, and so is anything else
-  that this version couldn't have written.
+  uninterrupted run. A checkpoint with any one byte changed is refused, and so is anything that
+  doesn't have this version's layout, valid settings and the right CRC.
 - No call panics, given enough memory, and `next` always returns.
 
 **What you upload** (savings.stet)
@@ -132,7 +133,8 @@ stream and calls `begin_file` where its files begin.
 - That pieces have about the average size, and that after an edit the cuts soon fall where they did.
   Both depend on the data.
 - That the settings which are accepted are those in the table above.
-- That other damage to a checkpoint is noticed. Its CRC-32 is no defense against forgery.
+- That other damage to a checkpoint is noticed. Its CRC-32 is no defense against forgery, and a
+  forged one is accepted even if no stream could lead to it.
 - What's allocated for the bytes that are kept, and that dropping a chunker frees it.
   [hosts/c/memory.c](hosts/c/memory.c) counts it in the built library, at real sizes.
 - That awkward data is never many times slower than random data. [hosts/c/speed.c](hosts/c/speed.c)

@@ -96,7 +96,7 @@ export fn Chunker.new(settings: Settings) -> Chunker fails SettingsProblem {
 // Takes up an interrupted stream, with the settings that it had. Push the same stream again, from
 // `push_offset` on, and `next` returns the pieces that it hadn't returned before the checkpoint.
 export fn Chunker.resume(checkpoint: [u8]) -> Chunker fails CheckpointProblem {
-  // It accepts only what this version writes, so not a checkpoint of another size or version.
+  // It accepts only this version's layout, so not a checkpoint of another size or version.
   claim if succeeds { result.checkpoint()[..] == checkpoint }
   claim if succeeds { result.is_collected() and result.buffer.is_empty() }
 
