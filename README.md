@@ -64,10 +64,18 @@ the process, unless the call is inside `chunker_TRY`, which chunker_rt.h describ
 | Setting | Default | Meaning |
 |-|-|-|
 | `min_size` | 16 KiB | The checksum never cuts a piece shorter than this. At least 1. |
-| `average_size` | 64 KiB | The mean size of a large file's pieces. From `min_size` to `max_size`. |
+| `average_size` | 64 KiB | The mean size of a large file's pieces, if the maximum is well above it. From `min_size` to `max_size`. |
 | `max_size` | 256 KiB | No data piece is longer. |
 | `min_zero_run` | 16 KiB | This many zeros in a row in one file are a *long run*. From 1 to `max_size`. |
 | `tiny_file_size` | 16 KiB | A shorter file is *tiny*. At most `min_zero_run`, and 0 turns grouping off. |
+
+Two kinds of settings are accepted, but work badly:
+
+- **A `min_size` below 64.** A long stretch of one byte value can then be cut into pieces of a few
+  dozen bytes, at under 1 MB/s.
+- **An `average_size` close to `min_size`.** The cuts take longer to recover after an insertion or a
+  deletion, and if the two are equal they never do. If they're less than 8 apart, nearly empty data
+  is also slow where `min_zero_run` is far above them. Keep the average at least twice the minimum.
 
 A rolling checksum of the piece's last 64 bytes picks out *marks*, and four times as many *fallbacks*.
 
@@ -137,6 +145,6 @@ stream and calls `begin_file` where its files begin.
   forged one is accepted even if no stream could lead to it.
 - What's allocated for the bytes that are kept, and that dropping a chunker frees it.
   [hosts/c/memory.c](hosts/c/memory.c) counts it in the built library, at real sizes.
-- That awkward data is never many times slower than random data. [hosts/c/speed.c](hosts/c/speed.c)
-  times four kinds of it with 15 settings.
+- That awkward data isn't many times slower than random data. [hosts/c/speed.c](hosts/c/speed.c)
+  times four kinds of it with 15 settings, none of the two kinds that work badly.
 - The C callers, which run on real files and on streams of 5 GiB.

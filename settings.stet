@@ -5,9 +5,10 @@
 //   1 <= min_zero_run <= max_size
 //   tiny_file_size <= min_zero_run, so that a tiny file never has a long run of zeros
 pub data Settings {
-  // The checksum never cuts a piece shorter than this.
+  // The checksum never cuts a piece shorter than this. Below 64, some data is cut very slowly.
   min_size: u32 = 16 * 1024,
-  // The size that pieces of a large file have on average, if the maximum is well above it.
+  // The size that pieces of a large file have on average, if the maximum is well above it. Keep it
+  // at least twice the minimum, so that the cuts soon recover after an edit.
   average_size: u32 = 64 * 1024,
   // No data piece is longer than this.
   max_size: u32 = 256 * 1024,
