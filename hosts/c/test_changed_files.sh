@@ -35,3 +35,102 @@ for change in grow empty delete; do
   $change a
   prints_the_rest 10 a b c || fail "line 10 resumes after: $change a"
 done
+
+# Prints bytes that depend only on a seed. Takes the seed and their number.
+noise() {
+  LC_ALL=C awk -v state="$1" -v size="$2" 'BEGIN {
+    while (size-- > 0) printf "%c", int((state = state * 48271 % 2147483647) / 256) % 256
+  }'
+}
+
+zeros() { head -c "$1" /dev/zero; }
+
+# Makes the files of a backup in first/, with sizes and contents that a seed draws.
+draw_files() {
+  state=$1
+  for name in f1 f2 f3 f4 f5 f6 f7 f8; do
+    state=$((state * 48271 % 2147483647))
+    case $((state / 256 % 10)) in
+      0 | 1) ;;
+      2) noise "$state" 1 ;;
+      3) noise "$state" 5000 ;;
+      4) noise "$state" 16383 ;;
+      5) noise "$state" 16384 ;;
+      6) noise "$state" 300000 ;;
+      7) zeros 300000 ;;
+      8) zeros 20000; noise "$state" 100 ;;
+      9) noise "$state" 100; zeros 20000 ;;
+    esac >"first/$name"
+  done
+}
+
+# Works out where a line's piece ends from the sizes of the files, and not from its checkpoint. It
+# sets `end` to the offset, and `finished` and `left` to the names before and after. The first of
+# `left` has `place` bytes before the end.
+locate() {
+  end=$(awk -v line="$1" 'NR == line { print $2 + $3 }' whole)
+  place=$end finished= left=
+  while read -r size name; do
+    if [ -z "$left" ] && [ "$place" -gt 0 ] && [ "$size" -le "$place" ]; then
+      place=$((place - size)) finished="$finished $name"
+    else
+      left="$left $name"
+    fi
+  done <sizes
+}
+
+# Whether the resumed run's pieces go on from `end`, and add up to what's now left of the files.
+covers_what_is_left() {
+  last=$((end - place + $(cat /dev/null $left | wc -c)))
+  awk -v at="$end" -v last="$last" '$2 != at { exit 1 } { at += $3 } END { if (at != last) exit 1 }' rest
+}
+
+is_refused() { status=0; resume "$@" 2>message || status=$?; [ "$status" = 1 ] && [ ! -s rest ]; }
+
+# Resumes from every line of a backup of these files in first/, after each kind of change.
+resumes_after_any_change() {
+  cp first/* .
+  for name; do echo "$(wc -c <"$name") $name"; done >sizes
+  "$pieces" "$@" >whole
+  for line in $(seq "$(wc -l <whole)"); do
+    locate "$line"
+    at="line $line of $backup"
+    cp first/* .
+    for change in : grow empty delete; do
+      $change $finished
+      prints_the_rest "$line" "$@" || fail "$at resumes after: $change$finished"
+    done
+
+    grow $left
+    resume "$line" "$@" && covers_what_is_left || fail "$at goes on to the files' present ends"
+
+    if [ "$place" = 0 ]; then
+      resume "$line" $finished && [ ! -s rest ] || fail "$at needs no name after its piece"
+      too_few=${finished% *}
+    else
+      unfinished=$(echo $left | cut -d' ' -f1)
+      head -c "$((place + 1))" "first/$unfinished" >"$unfinished"
+      resume "$line" "$@" && covers_what_is_left || fail "$at needs only one byte at its place"
+      head -c "$place" "first/$unfinished" >"$unfinished"
+      is_refused "$line" "$@" && grep -q "^pieces: $unfinished: " message || fail "$at needs a byte at its place"
+      too_few=$finished
+    fi
+
+    [ -z "$too_few" ] || is_refused "$line" $too_few || fail "$at is refused with too few names"
+  done
+}
+
+mkdir first
+for seed in $(seq 1001 1012); do
+  backup="the files of seed $seed"
+  draw_files "$seed"
+  resumes_after_any_change f1 f2 f3 f4 f5 f6 f7 f8
+done
+
+backup="300 tiny files between a and b"
+afresh
+mv a b c first
+for n in $(seq 100 399); do noise "$n" 1000 >"first/tiny$n"; done
+: >first/nothing
+zeros 1000000 >first/zeros
+resumes_after_any_change a $(seq -f 'tiny%g' 100 399) nothing zeros b c
