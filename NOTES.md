@@ -30,12 +30,16 @@ cuts or refuse settings, so changing one after backups exist costs their dedupli
 3. **How I read doesn't matter.** The same bytes and file starts give the same cuts, however I
    split them into pushes and whenever I collect the pieces.
 4. **An interruption costs nothing.** Resuming from a checkpoint gives the same remaining cuts as a
-   run that was never interrupted. A damaged checkpoint is refused.
+   run that was never interrupted. If no file has changed, `pieces` prints exactly the remaining
+   lines. A damaged checkpoint is refused.
 5. **I don't pay twice for what hasn't changed.** A file that isn't tiny is cut the same way
    whatever is around it, and a small edit tends to change only the pieces near it.
 6. **I don't upload long runs of zeros.** Each one comes back whole, as a length.
 7. **An upgrade doesn't move my cuts unannounced.** The same settings and stream give the same cuts
    in every release whose checkpoints have the same version.
+8. **A finished file is behind me.** What happens to a file after the backup has finished with it
+   never changes what a resumed backup gives. It's finished once its last byte is in the checkpoint's
+   piece or an earlier one.
 
 ## Other rules
 - Empty files, and saying twice that a file begins, have no effect on the cuts.
@@ -46,6 +50,11 @@ cuts or refuse settings, so changing one after backups exist costs their dedupli
   kind of CRC, and otherwise as `damaged`.
 - Resuming from the checkpoint of a stream that was finished and fully collected gives no pieces,
   unless more is pushed. That begins a new file.
+- An empty file has no last byte, so `pieces --resume` passes over one that's before the end of the
+  checkpoint's piece, and reads one that's after it, even straight after. It doesn't read a finished
+  pipe, so whatever writes to one mustn't wait for that.
+- `pieces --resume` refuses the library's 42 bytes by themselves. With no names at all, it prints its
+  usage and exits with 2.
 - A push is refused, and changes nothing, after `finish` or if the stream would pass 2^63 - 1 bytes.
 - The checksum has no secret key, so the sizes of the pieces can reveal that a known file is in a
   backup, even if they're encrypted.

@@ -11,8 +11,9 @@ pieces. It does no input or output of its own.
     dist/pieces SPEC.md dist/c/libchunker.a
 
 [hosts/c/pieces.c](hosts/c/pieces.c) is a small caller. It prints each piece's kind, offset, size
-and fingerprint, and then a checkpoint. `dist/pieces --resume CHECKPOINT FILE...` prints the lines
-that came after that one.
+and fingerprint, and then a checkpoint of 132 characters, which holds all that "Resuming a backup"
+says to keep. Given the same names, `dist/pieces --resume CHECKPOINT FILE...` prints the lines that
+came after that one. If it can't resume, it says why, prints no piece and exits with 1.
 
 ## Calling it
 
@@ -51,13 +52,35 @@ int main(void) {
 }
 ```
 
-**To resume a backup,** take `chunker_Chunker_checkpoint` after any piece, and save its 42 bytes once
-that piece and all before it are safely stored. Later, pass them to `chunker_Chunker_resume`, and push
-the same stream, with the same file starts, from `chunker_Chunker_push_offset` on. Seek to that
-offset and not to the end of your last piece, since it's later in a long run of zeros.
-
 Use a chunker on one thread at a time. Separate chunkers share nothing. Running out of memory aborts
 the process, unless the call is inside `chunker_TRY`, which chunker_rt.h describes.
+
+## Resuming a backup
+
+Straight after `next` returns a piece, take three things. Save them together, with a check against
+damage, once that piece and all before it are safely stored.
+
+- **The library's checkpoint,** which is the 42 bytes of `chunker_Chunker_checkpoint`.
+- **Which file of your list comes next.** That's the one that the piece ended inside, or if it ended
+  with a file's last byte, the next in the list.
+- **The place in that file,** which is how many of its bytes are in the pieces so far.
+
+Work out the last two from the piece's end and the number of bytes that you pushed from each file.
+They aren't where you're reading, which may be many files ahead. Until `finish`, no piece has the last
+byte that you pushed, so you always know by then whether a piece ended its file.
+
+To resume, pass the 42 bytes to `chunker_Chunker_resume`. Push that file from that place to its present
+end, and then the rest of the list as usual. The offsets go on from those of the first run.
+
+- **Don't find the place by counting the stream's offset through the files.** The earlier ones are
+  *finished*, and may have grown, shrunk or gone since. Don't open them.
+- **Refuse to resume** if the piece ended inside a file that no longer has a byte at that place, or if
+  the list is too short to hold the piece.
+- **Nothing notices an edit before the place in the unfinished file, or a different list of names.**
+  Neither the library nor `pieces` does, so your client has to check for those.
+
+A checkpoint can also be taken after `next` returns none, but in a long run of zeros it's then later
+than the latest piece's end. Its place is the `chunker_Chunker_push_offset` of a chunker resumed from it.
 
 ## Where it cuts
 
@@ -147,4 +170,6 @@ stream and calls `begin_file` where its files begin.
   [hosts/c/memory.c](hosts/c/memory.c) counts it in the built library, at real sizes.
 - That awkward data isn't many times slower than random data. [hosts/c/speed.c](hosts/c/speed.c)
   times four kinds of it with 15 settings, none of the two kinds that work badly.
-- The C callers, which run on real files and on streams of 5 GiB.
+- The C callers, which run on real files and on streams of 5 GiB. That includes finding the file and
+  the place to resume at, which is the client's job. [hosts/c/test_changed_files.sh](hosts/c/test_changed_files.sh)
+  resumes `pieces` from every line, after its files have grown, shrunk or gone.

@@ -93,8 +93,10 @@ export fn Chunker.new(settings: Settings) -> Chunker fails SettingsProblem {
   Chunker { progress: Progress { settings } }
 }
 
-// Takes up an interrupted stream, with the settings that it had. Push the same stream again, from
-// `push_offset` on, and `next` returns the pieces that it hadn't returned before the checkpoint.
+// Takes up an interrupted stream, with the settings that it had. Push the rest of the stream, and
+// `next` returns the pieces that it hadn't returned before the checkpoint. The rest begins at
+// `push_offset`, but don't look for that offset in files that may have changed in size. Keep the
+// file and the place in it with the checkpoint, as README.md's "Resuming a backup" says.
 export fn Chunker.resume(checkpoint: [u8]) -> Chunker fails CheckpointProblem {
   // It accepts only this version's layout, so not a checkpoint of another size or version.
   claim if succeeds { result.checkpoint()[..] == checkpoint }

@@ -3,7 +3,8 @@
 //   pieces [--resume CHECKPOINT] FILE...
 //
 // Each line has a piece's kind, offset, size and fingerprint, and then a checkpoint. Given that
-// checkpoint and the same files, this prints the lines that came after it.
+// checkpoint and the same list of names, this prints the lines that came after it, whatever has
+// happened since to the files that it had finished.
 #define _POSIX_C_SOURCE 200809L
 #define _FILE_OFFSET_BITS 64
 #include <errno.h>
@@ -13,6 +14,29 @@
 #include <string.h>
 #include <sys/stat.h>
 #include "chunker.h"
+
+// Where the next byte is: in which file of the list, counting from 0, and after how many of its
+// bytes. The stream's offset can't say that, since the files before it may change in size.
+typedef struct { int64_t file, bytes; } Place;
+
+typedef struct {
+  chunker_Chunker chunker;
+  char **paths;
+  int file_count;
+  // The place after the latest piece. The reading is ahead of it, perhaps by many files.
+  Place place;
+  // Each file's size as it was read, or INT64_MAX until its end has been seen.
+  int64_t *sizes;
+} Backup;
+
+// A checkpoint that's printed is the library's, and then three little-endian numbers: the two of a
+// Place, and a fingerprint of all the rest, which any one changed byte alters.
+enum {
+  FILE_AT = chunker_checkpoint_size,
+  BYTES_AT = FILE_AT + 8,
+  CHECK_AT = BYTES_AT + 8,
+  SAVED_SIZE = CHECK_AT + 8,
+};
 
 static _Noreturn void die(const char *subject, const char *problem) {
   fprintf(stderr, "pieces: %s: %s\n", subject, problem);
@@ -26,7 +50,44 @@ static uint64_t fingerprint(chunker_Bytes bytes) {
   return hash;
 }
 
-static void print_ready_pieces(chunker_Chunker *chunker) {
+static void store_number(uint8_t *bytes, uint64_t number) {
+  for (int i = 0; i < 8; i++) bytes[i] = number >> 8 * i;
+}
+
+static uint64_t load_number(const uint8_t *bytes) {
+  uint64_t number = 0;
+  for (int i = 0; i < 8; i++) number |= (uint64_t)bytes[i] << 8 * i;
+  return number;
+}
+
+static void print_checkpoint(const Backup *backup) {
+  uint8_t saved[SAVED_SIZE];
+  chunker_U8Array42 checkpoint = chunker_Chunker_checkpoint(&backup->chunker);
+  memcpy(saved, checkpoint.data, chunker_checkpoint_size);
+  store_number(saved + FILE_AT, backup->place.file);
+  store_number(saved + BYTES_AT, backup->place.bytes);
+  store_number(saved + CHECK_AT, fingerprint((chunker_Bytes){saved, CHECK_AT}));
+
+  char hex[2 * SAVED_SIZE + 1] = {0};
+  for (size_t i = 0; i < SAVED_SIZE; i++) {
+    hex[2 * i] = "0123456789abcdef"[saved[i] >> 4];
+    hex[2 * i + 1] = "0123456789abcdef"[saved[i] & 15];
+  }
+  puts(hex);
+}
+
+// Moves the place past a piece. If that ends a file, it stops at the next name, even an empty file's.
+// A piece never has the last byte that was pushed until `finish`, so such a file's size is known.
+static void pass_piece(Backup *backup, chunker_Piece piece) {
+  Place *place = &backup->place;
+  place->bytes += piece.size;
+  while (place->bytes > 0 && place->bytes >= backup->sizes[place->file]) {
+    place->bytes -= backup->sizes[place->file++];
+  }
+}
+
+static void print_ready_pieces(Backup *backup) {
+  chunker_Chunker *chunker = &backup->chunker;
   chunker_PieceOrNone next;
   while ((next = chunker_Chunker_next(chunker)).is_some) {
     chunker_Piece piece = next.value;
@@ -37,16 +98,15 @@ static void print_ready_pieces(chunker_Chunker *chunker) {
       printf("zeros %" PRId64 " %" PRId64 " - ", piece.offset, piece.size);
     }
 
-    // A real client saves this only when every piece so far has been uploaded.
-    chunker_U8Array42 checkpoint = chunker_Chunker_checkpoint(chunker);
-    for (size_t i = 0; i < chunker_checkpoint_size; i++) printf("%02x", checkpoint.data[i]);
-    putchar('\n');
+    // A real client saves the checkpoint only when every piece so far has been uploaded.
+    pass_piece(backup, piece);
+    print_checkpoint(backup);
   }
 }
 
-// Moves past the first `count` bytes of a file, or all that it has, and returns how many that was.
+// Moves past the first `count` bytes of a file, and refuses one that has no byte after them.
 // A pipe, a device or a file that the system makes up may report any size, so that's only a hint.
-static int64_t skip_bytes(FILE *file, const char *path, int64_t count) {
+static void skip_bytes(FILE *file, const char *path, int64_t count) {
   struct stat status;
   if (fstat(fileno(file), &status) != 0) die(path, strerror(errno));
 
@@ -58,16 +118,22 @@ static int64_t skip_bytes(FILE *file, const char *path, int64_t count) {
   }
 
   while (skipped < count && getc(file) != EOF) skipped++;
+  int byte = skipped == count ? getc(file) : EOF;
   if (ferror(file)) die(path, strerror(errno));
-  return skipped;
+  if (byte == EOF) die(path, "it no longer has a byte at the checkpoint's place");
+  ungetc(byte, file);
 }
 
-// Pushes a file, apart from its first `skip` bytes. Returns how many are still to be skipped.
-static int64_t push_file(chunker_Chunker *chunker, const char *path, int64_t skip) {
+// Pushes a file from this place to its end.
+static void push_file(Backup *backup, Place from) {
+  chunker_Chunker *chunker = &backup->chunker;
+  const char *path = backup->paths[from.file];
   FILE *file = fopen(path, "rb");
   if (!file) die(path, strerror(errno));
 
-  int64_t skipped = skip_bytes(file, path, skip);
+  if (from.bytes > 0) skip_bytes(file, path, from.bytes);
+  int64_t file_start = chunker_Chunker_push_offset(chunker) - from.bytes;
+  backup->sizes[from.file] = INT64_MAX;
   chunker_Chunker_begin_file(chunker);
   static uint8_t block[128 * 1024];
   size_t size;
@@ -75,34 +141,46 @@ static int64_t push_file(chunker_Chunker *chunker, const char *path, int64_t ski
     if (chunker_Chunker_push(chunker, (chunker_Bytes){block, size}).kind != chunker_NothingOrPushProblem_ok) {
       die(path, "the stream is too long");
     }
-    print_ready_pieces(chunker);
+    print_ready_pieces(backup);
   }
 
   if (ferror(file)) die(path, strerror(errno));
   fclose(file);
-  return skip - skipped;
+  backup->sizes[from.file] = chunker_Chunker_push_offset(chunker) - file_start;
 }
 
-static chunker_Chunker start(void) {
+static void start(Backup *backup) {
   chunker_Settings settings = chunker_default_settings();
   chunker_ChunkerOrSettingsProblem made = chunker_Chunker_new(&settings);
   if (made.kind != chunker_ChunkerOrSettingsProblem_ok) die("the settings", "they are out of order");
-  return made.ok;
+  backup->chunker = made.ok;
+  backup->place = (Place){0, 0};
 }
 
-static chunker_Chunker resume(const char *hex) {
-  uint8_t checkpoint[chunker_checkpoint_size];
-  if (strlen(hex) != 2 * sizeof checkpoint || hex[strspn(hex, "0123456789abcdef")] != '\0') {
+static void resume(Backup *backup, const char *hex) {
+  uint8_t saved[SAVED_SIZE];
+  if (strlen(hex) != 2 * SAVED_SIZE || hex[strspn(hex, "0123456789abcdef")] != '\0') {
+    die("the checkpoint", "it is damaged, or from another version");
+  }
+  for (size_t i = 0; i < SAVED_SIZE; i++) sscanf(hex + 2 * i, "%2hhx", &saved[i]);
+  if (load_number(saved + CHECK_AT) != fingerprint((chunker_Bytes){saved, CHECK_AT})) {
     die("the checkpoint", "it is damaged");
   }
-  for (size_t i = 0; i < sizeof checkpoint; i++) sscanf(hex + 2 * i, "%2hhx", &checkpoint[i]);
 
-  chunker_ChunkerOrCheckpointProblem made = chunker_Chunker_resume((chunker_Bytes){checkpoint, sizeof checkpoint});
+  chunker_ChunkerOrCheckpointProblem made = chunker_Chunker_resume((chunker_Bytes){saved, chunker_checkpoint_size});
   if (made.kind != chunker_ChunkerOrCheckpointProblem_ok) {
     bool is_damaged = made.failed == chunker_CheckpointProblem_damaged;
     die("the checkpoint", is_damaged ? "it is damaged" : "it is from another version");
   }
-  return made.ok;
+  backup->chunker = made.ok;
+
+  uint64_t file = load_number(saved + FILE_AT), bytes = load_number(saved + BYTES_AT);
+  if (bytes > (uint64_t)chunker_Chunker_push_offset(&backup->chunker)) die("the checkpoint", "it is damaged");
+
+  // The place is just past the list if the piece ended the last file.
+  uint64_t count = backup->file_count;
+  if (bytes > 0 ? file >= count : file > count) die("the files", "there are too few for the checkpoint");
+  backup->place = (Place){file, bytes};
 }
 
 int main(int argc, char **argv) {
@@ -113,14 +191,21 @@ int main(int argc, char **argv) {
     return 2;
   }
 
-  chunker_Chunker chunker = is_resuming ? resume(argv[2]) : start();
-  int64_t skip = chunker_Chunker_push_offset(&chunker);
-  for (int i = first_file; i < argc; i++) skip = push_file(&chunker, argv[i], skip);
-  if (skip > 0) die("the files", "they end before the checkpoint");
+  Backup backup = {.paths = argv + first_file, .file_count = argc - first_file};
+  backup.sizes = calloc(backup.file_count, sizeof *backup.sizes);
+  if (!backup.sizes) die("the files", strerror(errno));
+  if (is_resuming) resume(&backup, argv[2]);
+  else start(&backup);
 
-  chunker_Chunker_finish(&chunker);
-  print_ready_pieces(&chunker);
-  chunker_drop_Chunker(&chunker);
+  // The files before the place are finished, and aren't even opened.
+  for (Place from = backup.place; from.file < backup.file_count; from = (Place){from.file + 1, 0}) {
+    push_file(&backup, from);
+  }
+
+  chunker_Chunker_finish(&backup.chunker);
+  print_ready_pieces(&backup);
+  chunker_drop_Chunker(&backup.chunker);
+  free(backup.sizes);
   if (fflush(stdout) != 0 || ferror(stdout)) die("the output", "it couldn't be written");
   return 0;
 }

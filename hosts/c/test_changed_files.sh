@@ -24,6 +24,10 @@ resume() {
 
 prints_the_rest() { resume "$@" && tail -n "+$(($1 + 1))" whole | cmp -s - rest; }
 
+# Whether the demo, given these arguments, prints no piece and exits with 1.
+refuses() { status=0; "$pieces" "$@" >rest 2>message || status=$?; [ "$status" = 1 ] && [ ! -s rest ]; }
+is_refused() { saved=$(checkpoint_of "$1"); shift; refuses --resume "$saved" "$@"; }
+
 # Line 8 ends with the last byte of a, and line 12 with the last of b. Line 10 ends 234,104 bytes into b.
 afresh() { seq 1 50000 >a; seq 50001 100000 >b; seq 100001 150000 >c; }
 afresh
@@ -35,6 +39,58 @@ for change in grow empty delete; do
   $change a
   prints_the_rest 10 a b c || fail "line 10 resumes after: $change a"
 done
+
+afresh
+grow a
+prints_the_rest 8 a b c || fail "a file that ended with the piece isn't read again"
+grow c
+prints_the_rest 18 a b c || fail "nor is the last file"
+
+afresh
+grow b
+resume 10 a b c || fail "an unfinished file may grow"
+[ "$(head -n 2 rest | cut -d' ' -f1-3 | xargs)" = "data 522998 43978 data 566976 21933" ] || fail "b is read to its end"
+[ "$(tail -n +3 rest | cut -d' ' -f1-4)" = "$(awk 'NR >= 13 { print $1, $2 + 14, $3, $4 }' whole)" ] ||
+  fail "c has the same pieces, 14 bytes later"
+
+# The checkpoints of that run describe the longer b.
+mv whole before
+mv rest whole
+delete a
+prints_the_rest 1 a b c || fail "a resumed backup can be resumed"
+delete b
+prints_the_rest 3 a b c || fail "even once the file that grew is finished"
+mv before whole
+
+for change in "truncate -s 234104" "truncate -s 1000" empty delete; do
+  afresh
+  $change b
+  is_refused 10 a b c && grep -q "^pieces: b: " message || fail "b is named after: $change b"
+done
+
+afresh
+mkfifo pipe
+tail -n +11 whole >expected
+timeout 60 "$pieces" --resume "$(checkpoint_of 10)" pipe b c | cmp -s expected - || fail "a finished pipe isn't waited for"
+head -c 234104 b | is_refused 10 a /dev/stdin c || fail "a pipe that ends at the place is refused"
+is_refused 10 a || fail "too few names are refused"
+
+# Each character in turn becomes another digit, a capital and something that's neither.
+checkpoint_of 10 | awk '{
+  for (at = 1; at <= length; at++) {
+    old = substr($0, at, 1)
+    other = substr("123456789abcdef0", index("0123456789abcdef", old), 1)
+    split(other " " (old ~ /[a-f]/ ? toupper(old) : "A") " x", news)
+    for (i in news) print substr($0, 1, at - 1) news[i] substr($0, at + 1)
+  }
+}' >damaged
+[ -s damaged ] || fail "there are damaged checkpoints to try"
+for saved in $(cat damaged) "$(checkpoint_of 10)0"; do
+  refuses --resume "$saved" a b c || fail "$saved is refused"
+done
+
+library_only=01000040000000000100000004000040000000400000f6fa07000000000000000000000000003a3bcc35
+refuses --resume "$library_only" a b c || fail "the library's checkpoint alone is refused"
 
 # Prints bytes that depend only on a seed. Takes the seed and their number.
 noise() {
@@ -85,13 +141,12 @@ covers_what_is_left() {
   awk -v at="$end" -v last="$last" '$2 != at { exit 1 } { at += $3 } END { if (at != last) exit 1 }' rest
 }
 
-is_refused() { status=0; resume "$@" 2>message || status=$?; [ "$status" = 1 ] && [ ! -s rest ]; }
-
 # Resumes from every line of a backup of these files in first/, after each kind of change.
 resumes_after_any_change() {
   cp first/* .
   for name; do echo "$(wc -c <"$name") $name"; done >sizes
   "$pieces" "$@" >whole
+  [ "$(awk '{ print length($5) }' whole | sort -u)" = 132 ] || fail "the checkpoints of $backup have one size"
   for line in $(seq "$(wc -l <whole)"); do
     locate "$line"
     at="line $line of $backup"
