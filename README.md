@@ -135,6 +135,8 @@ stream and calls `begin_file` where its files begin.
 - Resuming from a checkpoint, whenever it was made, gives the same remaining pieces as an
   uninterrupted run. A checkpoint with any one byte changed is refused, and so is anything that
   doesn't have this version's layout, valid settings and the right CRC.
+- A checkpoint that's taken straight after a piece resumes at that piece's end. Until `finish`, no
+  piece has the last byte that was pushed.
 - No call panics, given enough memory, and `next` always returns.
 
 **What you upload** (savings.stet)

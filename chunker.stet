@@ -179,6 +179,9 @@ export fn Chunker.next(edit self) -> Piece? {
     piece.size >= 1 and (piece.kind is :zeros or piece.size <= @progress.settings.max_size)
   }
 
+  // A client can tell whether a piece ended a file, since it has already read past the piece.
+  claim if result is some(piece) and not @is_finished { piece.offset + piece.size < @push_offset() }
+
   // Nothing is held back after `finish`, and before it, less than a window is.
   claim if result is none and @is_finished { @owed() == [] }
   claim if result is none { @is_collected() }

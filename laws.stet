@@ -129,6 +129,19 @@ pub fn resume_follows(chunker: Chunker, stream: Stream) -> Chunker {
   Chunker.resume(chunker.checkpoint())
 }
 
+// A client works out its place in its files from the piece, so a checkpoint that's taken straight
+// after one has to ask for the very next byte, with no zeros left over from before it.
+pub fn resumes_at_the_end_of_a_piece(edit chunker: Chunker) -> (Piece, Chunker)? {
+  claim succeeds
+  claim if succeeds and result is some((piece, resumed)) {
+    resumed.push_offset() == piece.end() and resumed.owed() == []
+  }
+
+  piece = try chunker.next()
+  proof checkpoints.reads_back(chunker.progress)
+  (piece, Chunker.resume(chunker.checkpoint()))
+}
+
 pub proof fn resume_refuses_a_changed_byte(
   chunker: Chunker,
   bytes: [u8; checkpoint_size],
