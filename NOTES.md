@@ -40,6 +40,8 @@ cuts or refuse settings, so changing one after backups exist costs their dedupli
 8. **A finished file is behind me.** What happens to a file after the backup has finished with it
    never changes what a resumed backup gives. It's finished once its last byte is in the checkpoint's
    piece or an earlier one.
+9. **My settings keep working.** The settings that are accepted are exactly those that README.md's
+   table allows, and the checkpoints that are made with them resume.
 
 ## Other rules
 - Empty files, and saying twice that a file begins, have no effect on the cuts.

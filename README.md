@@ -84,6 +84,8 @@ than the latest piece's end. Its place is the `chunker_Chunker_push_offset` of a
 
 ## Where it cuts
 
+Each setting is a number of bytes, in a `uint32_t`.
+
 | Setting | Default | Meaning |
 |-|-|-|
 | `min_size` | 16 KiB | The checksum never cuts a piece shorter than this. At least 1. |
@@ -147,6 +149,10 @@ stream and calls `begin_file` where its files begin.
   once a cut after the edit falls where one did before, so do the rest.
 - Every long run of zeros comes back whole, as one length, and nothing shorter comes back as a length.
 
+**Settings** (accepted.stet, laws.stet)
+- `new` accepts exactly the settings that the table above allows. `resume` accepts every checkpoint
+  that a chunker makes, and none with settings that the table rules out.
+
 **Where it cuts** (cuts.stet, marks.stet)
 - Each cut is the one that "Where it cuts" gives for the next `max_size + min_zero_run` bytes, which
   are all that a chunker looks at. That includes the checksum and how often it gives marks and
@@ -165,7 +171,6 @@ stream and calls `begin_file` where its files begin.
   tests/model.tests, on generated streams, from the smallest sizes to above the defaults.
 - That pieces have about the average size, and that after an edit the cuts soon fall where they did.
   Both depend on the data.
-- That the settings which are accepted are those in the table above.
 - That other damage to a checkpoint is noticed. Its CRC-32 is no defense against forgery, and a
   forged one is accepted even if no stream could lead to it.
 - What's allocated for the bytes that are kept, and that dropping a chunker frees it.

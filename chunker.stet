@@ -4,7 +4,7 @@
 // returns none. At the end of the stream, call `finish`, and collect the last pieces in the same
 // way.
 
-part laws, savings, proofs/windows
+part laws, savings, accepted, proofs/windows
 
 must not panic
 

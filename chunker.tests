@@ -73,6 +73,16 @@ test "sizes are accepted right up to their limits" {
   expect chunker.next() == Piece { kind: :data, offset: 0, size: 1 }
 }
 
+test "an odd maximum is accepted, and its checkpoints resume" {
+  var first = Chunker.new(Settings { ..default_settings(), max_size: 100_003 })
+  first.push(List.filled(250_000, u8(7)))
+  expect first.next() == Piece { kind: :data, offset: 0, size: 100_003 }
+
+  var second = Chunker.resume(first.checkpoint())
+  second.push(List.filled(250_000 - 100_003, u8(7)))
+  expect second.next() == Piece { kind: :data, offset: 100_003, size: 100_003 }
+}
+
 test "resume says why it refuses a checkpoint" {
   var bytes = Chunker.new(fixed_size).checkpoint()
   bytes[0] = each(u8(0), 2)
