@@ -1,28 +1,7 @@
 # Notes
 
 ## Open questions
-SPEC.md is a brief, so these are decisions that its owner may want to change. All but the last move
-cuts or refuse settings, so changing one after backups exist costs their deduplication.
-
-- **Should a `min_size` below 64 be refused?** It's accepted. A piece's first 63 checksums then depend
-  on where it begins, so a stretch of one byte value can have a fallback just after every cut and
-  nothing more. With a minimum of 1 and the other defaults, bytes of 0x96 are cut into 43-byte pieces
-  at 0.4 MB/s. The alternatives are to refuse it, or to allow no fallback in those 63 places.
-- **Should an `average_size` close to `min_size` be refused?** It's accepted, though it defeats rule 5.
-  With an average of 64 KiB, a deletion changes about 1 piece if the minimum is 16 KiB, 19 if it's
-  60 KiB, and the whole rest of the file if it's 64 KiB. The alternative is to require twice the
-  minimum, which would rule out blocks of a fixed size.
-- **What sizes are meant?** They are settings. By default a data piece is 16 to 256 KiB and about
-  64 KiB, a file is tiny below 16 KiB, and a zero run is long from 16 KiB.
-- **May a piece be below the minimum size?** Yes, where a file ends, or a large file or a long zero
-  run begins. Honoring those places comes first. Only the maximum is absolute.
-- **Does a zero run go on across a file boundary?** No, so a file's pieces don't depend on its
-  neighbors. Tiny files are grouped as data even if they are all zeros.
-- **Must a checkpoint notice that the files have changed since?** It doesn't. It holds none of the
-  data, and the client, which does the reading, has to push the same stream again. If an earlier file
-  has changed in size, a client that seeks by offset alone, as hosts/c/pieces.c does, repeats or
-  loses bytes with no warning. The alternative is for a checkpoint to hold a hash of the bytes at its
-  place, which would catch such a shift, though not every edit.
+None.
 
 ## Rules that must always hold
 1. **I get my data back.** The pieces, in order, are exactly the bytes that I pushed.
@@ -44,6 +23,15 @@ cuts or refuse settings, so changing one after backups exist costs their dedupli
    table allows, and the checkpoints that are made with them resume.
 
 ## Other rules
+- A `min_size` below 64, and an `average_size` close to `min_size`, are accepted, with README.md's
+  warnings. Blocks of a fixed size have their uses.
+- By default a data piece is 16 to 256 KiB and about 64 KiB, a file is tiny below 16 KiB, and a zero
+  run is long from 16 KiB.
+- A piece may be below the minimum size at a file's edge or before a long run of zeros. Only the
+  maximum is absolute.
+- A run of zeros stops at a file boundary, so a file's pieces don't depend on its neighbors. Tiny
+  files are grouped as data even if they are all zeros.
+- A checkpoint holds none of the data, and doesn't notice changed contents. That's the client's job.
 - Empty files, and saying twice that a file begins, have no effect on the cuts.
 - `begin_file` is ignored before the first push. A new stream always begins with a file, and a
   checkpoint records whether its place does, so a client may call it on reopening a file halfway.
