@@ -84,7 +84,7 @@ pub proof fn a_changed_byte_is_noticed(progress: Progress, bytes: [u8; checkpoin
     prove bytes[..crc_at] == saved[..crc_at].with_item_at(at, bytes[at])
   } else {
     prove bytes[..crc_at] == saved[..crc_at]
-    prove bytes.load_le32(crc_at) != saved.load_le32(crc_at)
+    prove bytes.load_le32(crc_at) != saved.load_le32(crc_at)  // The CRC itself was changed.
   }
 
   // A fresh search doesn't find this by itself.

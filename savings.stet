@@ -81,7 +81,7 @@ pub proof fn a_large_file_is_cut_the_same_anywhere(
   claim other.has_piece(settings, moved)
 
   a_cut_in_a_file(stream, settings, piece.offset, end)
-  a_cut_in_a_file(other, settings, moved.offset, end + shift)
+  a_cut_in_a_file(other, settings, moved.offset, end + shift)  // The same, for the other stream.
 }
 
 // A data piece of a large file depends only on the next `max_size + min_zero_run` bytes of that
