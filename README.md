@@ -13,7 +13,7 @@ pieces. It does no input or output of its own.
 [hosts/c/pieces.c](hosts/c/pieces.c) is a small caller. It prints each piece's kind, offset, size
 and fingerprint, and then a checkpoint of 132 characters, which holds all that "Resuming a backup"
 says to keep. Given the same names, `dist/pieces --resume CHECKPOINT FILE...` prints the lines that
-came after that one. If it can't resume, it says why, prints no piece and exits with 1.
+came after that one. If it refuses to resume, it says why, prints no piece and exits with 1.
 
 ## Calling it
 
