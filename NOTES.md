@@ -4,7 +4,8 @@
 None.
 
 ## Rules that must always hold
-1. **I get my data back.** The pieces, in order, are exactly the bytes that I pushed.
+1. **I get my data back.** The pieces, in order, are exactly the bytes that I pushed, with the
+   zeros of each hole, and each unchanged file in its place.
 2. **Every piece fits.** No data piece is larger than the maximum size, and no piece is empty.
 3. **How I read doesn't matter.** The same bytes and file starts give the same cuts, however I
    split them into pushes and whenever I collect the pieces.
@@ -21,6 +22,12 @@ None.
    piece or an earlier one.
 9. **My settings keep working.** The settings that are accepted are exactly those that README.md's
    table allows, and the checkpoints that are made with them resume.
+10. **Passing over a file changes no other piece.** With that file's earlier pieces put in its place,
+    I get exactly the pieces of a backup that read everything.
+11. **A hole is only zeros.** Whether I give zeros as a hole or as bytes never changes a piece.
+12. **What I don't read costs me little.** The time and memory for a hole or an unchanged file have a
+    bound that doesn't depend on its length. If I collect after each call, memory doesn't grow with
+    the number of calls.
 
 ## Other rules
 - A `min_size` below 64, and an `average_size` close to `min_size`, are accepted, with README.md's
@@ -45,6 +52,14 @@ None.
   pipe, so whatever writes to one mustn't wait for that.
 - `pieces --resume` refuses the library's 42 bytes by themselves. With no names at all, it prints its
   usage and exits with 2.
-- A push is refused, and changes nothing, after `finish` or if the stream would pass 2^63 - 1 bytes.
+- A push, a hole or an unchanged file is refused, and changes nothing, after `finish` or if the stream
+  would pass 2^63 - 1 bytes. So is a negative hole, and an unchanged file whose size is below 1, that's
+  tiny, or that comes after resuming inside a file and before any more of that file.
+- A call that could be refused for several reasons gives the first of: finished, a bad size or count,
+  too long, inside a file. A size below 1 is a different reason from a tiny file.
+- An unchanged file's piece waits for the next byte, hole or unchanged file, or for `finish`, as any
+  piece with the stream's last byte does.
+- `pieces` doesn't open a marked file that it passes over, so it needs no permission to read it. It
+  follows a symbolic link. `--unchanged` twice in a row is a usage error, since the first has no name.
 - The checksum has no secret key, so the sizes of the pieces can reveal that a known file is in a
   backup, even if they're encrypted.
