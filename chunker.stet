@@ -2,13 +2,13 @@
 //
 // Call `begin_file` before each file, push its bytes, and after each push call `next` until it
 // returns none. At the end of the stream, call `finish`, and collect the last pieces in the same
-// way.
+// way. A file that's the same as in an earlier backup needn't be read: see `pass_over_file`.
 
 part laws, savings, accepted, proofs/windows
 
 must not panic
 
-import ./checkpoints { CheckpointProblem, Progress, checkpoint_size }
+import ./checkpoints { CheckpointProblem, Offset, Progress, checkpoint_size }
 import ./cuts { Window }
 import ./settings { Settings, ValidSettings }
 import ./zeros
@@ -18,6 +18,8 @@ pub type Kind =
   | data
   // The piece is `size` zero bytes, and may be of any length.
   | zeros
+  // The piece is a whole file that was given to `pass_over_file`, and may be of any length.
+  | unchanged
 
 pub data Piece {
   kind: Kind,
@@ -35,18 +37,37 @@ pub type PushProblem =
   // The stream's offsets would no longer fit in 63 bits.
   | too_long
 
+pub type PassOverProblem =
+  // `finish` has been called.
+  | finished
+  // The size is below 1.
+  | no_bytes
+  // The size is below `tiny_file_size`. Such a file shares its piece, so push it.
+  | tiny
+  // The stream's offsets would no longer fit in 63 bits.
+  | too_long
+  // The stream was resumed inside a file, and none of the rest of that file has been given yet.
+  | inside_file
+
+// A part of the stream whose bytes aren't in the buffer.
+type Gap = Piece where it.kind is not :data and it.size >= 1
+
 pub type Chunker {
-  // Its offset is that of the first pending byte.
+  // Its offset is that of the first pending byte, or of a gap before it.
   progress: Progress,
   // This has three parts: bytes that are done with, then the latest piece's, and then the *pending*
   // bytes, which aren't yet in any piece.
   buffer: List<u8> = [],
   piece_start: Size = 0,
   pending_start: Size = 0,
-  // The offsets where files begin, in order. The first `passed_files` aren't after the first
-  // pending byte.
+  // The offsets where files begin, in order. The first `passed_files` aren't after the progress's
+  // offset. One that's straight after an unchanged file is left out, so each follows a byte of the
+  // buffer, and is dropped with it.
   file_starts: List<Int> = [],
   passed_files: Size = 0,
+  // The gaps among the pending bytes, in order, and their total size.
+  gaps: Deque<Gap> = Deque(),
+  gap_total: Offset = 0,
   is_finished: Bool = false,
 }
   claim @piece_start <= @pending_start <= @buffer.size and @passed_files <= @file_starts.size
@@ -110,7 +131,7 @@ export fn Chunker.resume(checkpoint: [u8]) -> Chunker fails CheckpointProblem {
 export fn Chunker.checkpoint(self) -> [u8; checkpoint_size] { checkpoints.encode(@progress) }
 
 // Returns the offset in the stream of the next byte to push.
-export fn Chunker.push_offset(self) -> Int { @progress.offset + @pending().size }
+export fn Chunker.push_offset(self) -> Int { @progress.offset + @pending().size + @gap_total }
 
 // Says that the next byte to be pushed is the first of a file. Saying so twice does nothing more,
 // so an empty file has no effect on the cuts. It's ignored before the first push: a new stream
@@ -120,6 +141,7 @@ export fn Chunker.begin_file(edit self) {
   claim @file_starts == old @file_starts or @file_starts == old @file_starts + [@push_offset()]
 
   if @pending().is_empty() or @file_starts.last() == @push_offset() { return }
+  if @gaps.last() is some(gap) and gap.offset + gap.size == @push_offset() { return }
   @file_starts.push(@push_offset())
 }
 
@@ -152,6 +174,25 @@ export fn Chunker.push(edit self, bytes: [u8]) fails PushProblem {
   @buffer.extend(bytes)
 }
 
+// Adds a whole file by its size alone, and `next` returns it as one `unchanged` piece. It ends any
+// file that was being pushed, and the next byte begins a new one. A call that fails changes
+// nothing.
+//
+// Reuse the file's pieces from an earlier backup. It's up to you to know that the file hasn't
+// changed, and that the earlier backup had the same settings and checkpoint version.
+export fn Chunker.pass_over_file(edit self, size: Int) fails PassOverProblem {
+  offset = @push_offset()
+  if @is_finished { fail :finished }
+  if size < 1 { fail :no_bytes }
+  if size < @progress.settings.tiny_file_size { fail :tiny }
+  if size > Int.max_value() - offset { fail :too_long }
+  if offset == @progress.offset and not @progress.is_file_start { fail :inside_file }
+
+  @begin_file()
+  @gaps.push_back(Piece { kind: :unchanged, offset, size })
+  @gap_total += size
+}
+
 // Ends the stream, so that `next` can return the pieces that it was holding back.
 export fn Chunker.finish(edit self) {
   claim identical(self, Chunker { ..old self, file_starts: @file_starts, is_finished: true })
@@ -176,7 +217,7 @@ export fn Chunker.next(edit self) -> Piece? {
 
   // Every piece fits.
   claim if result is some(piece) {
-    piece.size >= 1 and (piece.kind is :zeros or piece.size <= @progress.settings.max_size)
+    piece.size >= 1 and (piece.kind is not :data or piece.size <= @progress.settings.max_size)
   }
 
   // A client can tell whether a piece ended a file, since it has already read past the piece.
@@ -190,8 +231,15 @@ export fn Chunker.next(edit self) -> Piece? {
 
   @piece_start = @pending_start
   if @progress.zero_count > 0 { return @next_zeros() }
+  if @gaps.first() is some(gap) and gap.offset == @progress.offset { return @next_gap() }
 
-  needed = if @is_finished { 1 } else { cuts.window_size(@progress.settings) }
+  // Nothing after a gap can move a cut that's before it.
+  needed = if @is_finished or not @gaps.is_empty() {
+    1
+  } else {
+    cuts.window_size(@progress.settings)
+  }
+
   if @pending().size < needed { return none }
 
   :data(size) = cuts.first_cut(@progress.settings, @window()) else return @next_zeros()
@@ -212,12 +260,18 @@ spec fn Chunker.contents(self, piece: Piece?) -> [u8] {
 
 fn Chunker.pending(self) -> [u8] { @buffer[@pending_start..] }
 
+// The pending bytes, as far as the first gap.
+fn Chunker.before_gap(self) -> [u8] {
+  gap = @gaps.first() else return @pending()
+  @pending()[..gap.offset - @progress.offset]
+}
+
 fn Chunker.pending_files(self) -> [Int] { @file_starts[@passed_files..] }
 
 fn Chunker.window(self) -> Window {
   claim if @pending().size > 0 { result.is_valid() }
 
-  bytes = @pending().first_items(cuts.window_size(@progress.settings))
+  bytes = @before_gap().first_items(cuts.window_size(@progress.settings))
   file_count = @pending_files().partition_point(start => start < @progress.offset + bytes.size)
   Window {
     offset: @progress.offset,
@@ -230,8 +284,8 @@ fn Chunker.window(self) -> Window {
 // Counts the zeros of a long run in place of keeping them, and returns the run once it has ended.
 fn Chunker.next_zeros(edit self) -> Piece? {
   file_end = @pending_files().first() else @push_offset()
-  count = zeros.count_leading(@pending()[..file_end - @progress.offset])
-  has_ended = count < @pending().size or @is_finished
+  count = zeros.count_leading(@before_gap().first_items(file_end - @progress.offset))
+  has_ended = @progress.offset + count < @push_offset() or @is_finished
 
   // Until then one zero stays pending, so that `begin_file` can still end the run after it.
   counted = if has_ended { count } else { max(count - 1, 0) }
@@ -244,9 +298,27 @@ fn Chunker.next_zeros(edit self) -> Piece? {
   Piece { kind: :zeros, offset: @progress.offset - size, size }
 }
 
+// Returns the unchanged file that comes next. Like any piece with the stream's last byte, it waits
+// for more of the stream, or for `finish`.
+fn Chunker.next_gap(edit self) -> Piece? {
+  gap = @gaps[0]
+  if gap.offset + gap.size == @push_offset() and not @is_finished { return none }
+  @pass_gap()
+  gap
+}
+
+// Moves past the gap that comes next.
+fn Chunker.pass_gap(edit self) {
+  gap = @gaps[0]
+  @gaps.pop_front()
+  @gap_total -= gap.size
+  @progress.offset += gap.size
+  @progress.is_file_start = gap.kind is :unchanged
+}
+
 // Moves past some of the pending bytes.
 fn Chunker.advance(edit self, size: Size) {
-  proved require size <= @pending().size
+  proved require size <= @before_gap().size
 
   offset = @progress.offset + size
   file_count = @pending_files().partition_point(start => start <= offset)

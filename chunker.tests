@@ -90,3 +90,15 @@ test "resume says why it refuses a checkpoint" {
   bytes.store_le32(38, crc.crc32(0, bytes[..38]))
   expect Chunker.resume(bytes) fails :other_version
 }
+
+test "nothing piles up if the pieces are collected after each unchanged file" {
+  var chunker = Chunker.new(fixed_size)
+  bytes = each("", "a")
+  for _ in 0..1000 {
+    chunker.begin_file()
+    chunker.pass_over_file(1 << 40)
+    while chunker.next() is not none {}
+    expect chunker.buffer.size <= 2 and chunker.file_starts.size <= 2 and chunker.gaps.size <= 1
+    if not bytes.is_empty() { chunker.push(bytes) }
+  }
+}

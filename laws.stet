@@ -51,6 +51,7 @@ spec fn Stream.has_piece(self, settings: ValidSettings, piece: Piece) -> Bool {
       and @cut_at(settings, piece.offset) is :data(size)
       and size == piece.size
     :zeros => @has_run(settings, piece.offset, end) and (@is_boundary(end) or @bytes[end] != 0)
+    :unchanged => false  // These are the pieces of a backup that reads everything.
   }
 }
 

@@ -1,7 +1,7 @@
 // A client for the tests, which checks every piece that it gets, and the streams that it pushes.
 
 import random
-import ../chunker { Chunker, Piece }
+import ../chunker { Chunker, Kind, Piece }
 import ../settings { Settings }
 import ./model { Stream }
 
@@ -85,6 +85,22 @@ pub fn any_stream(edit rng: random.Rng, settings: Settings) -> Stream {
   stream
 }
 
+// Draws a stream in which some of the files that aren't tiny are unchanged.
+pub fn any_second_stream(edit rng: random.Rng, settings: Settings) -> Stream {
+  var stream = any_stream(edit rng, settings), start = 0
+  chance = rng.float()
+  while start < stream.bytes.size {
+    end = stream.file_end(start)
+    if end - start >= settings.tiny_file_size and rng.chance(chance) {
+      stream.unchanged.push(start)
+    }
+
+    start = end
+  }
+
+  stream
+}
+
 // Cuts a stream with one push for each file, and collects all of the pieces at the end.
 pub fn cut(settings: Settings, stream: Stream) -> List<Piece> {
   var chunker = Chunker.new(settings), pieces = List<Piece>()
@@ -109,13 +125,28 @@ pub fn cut_unevenly(settings: Settings, stream: Stream, edit rng: random.Rng) ->
   pieces
 }
 
-// Pushes at most `size` more bytes, all from one file.
+// Pushes at most `size` more bytes, all from one file, or passes over a file that's unchanged.
 pub fn push(edit chunker: Chunker, stream: Stream, size: Size) {
   offset = chunker.push_offset()
-  if stream.file_starts.has(offset) { chunker.begin_file() }
   end = stream.file_starts.first_where(start => start > offset) else stream.bytes.size
+  is_unchanged = stream.unchanged.has(offset)
+
+  // Next to an unchanged file, a client needn't say that a file begins.
+  is_implied = is_unchanged or stream.unchanged.has(stream.file_start(offset - 1))
+  if stream.file_starts.has(offset) and (not is_implied or size % 2 == 0) { chunker.begin_file() }
+  if is_unchanged { return chunker.pass_over_file(end - offset) }
   chunker.push(stream.bytes[offset..end].first_items(size))
 }
+
+// Finishes the stream, and returns the pieces that are left.
+pub fn last_pieces(edit chunker: Chunker) -> List<Piece> {
+  var pieces = List<Piece>()
+  chunker.finish()
+  while chunker.next() is some(piece) { pieces.push(piece) }
+  pieces
+}
+
+pub fn piece_of(kind: Kind, offset: Int, size: Int) -> Piece { Piece { kind, offset, size } }
 
 // Takes a piece if one is ready, and checks it against the stream.
 pub fn collect(edit chunker: Chunker, stream: Stream, edit pieces: List<Piece>) -> Bool {
@@ -124,6 +155,7 @@ pub fn collect(edit chunker: Chunker, stream: Stream, edit pieces: List<Piece>) 
   match piece.kind {
     :data => expect chunker.piece_bytes() == original
     :zeros => expect chunker.piece_bytes().is_empty() and original.all(byte => byte == 0)
+    :unchanged => expect chunker.piece_bytes().is_empty()
   }
 
   pieces.push(piece)

@@ -6,16 +6,25 @@ import ../chunker { Piece }
 import ../settings { Settings }
 
 // Some bytes, and the offsets where their files begin. An empty file repeats an offset.
-pub data Stream { bytes: List<u8> = [], file_starts: List<Int> = [] }
+pub data Stream {
+  bytes: List<u8> = [],
+  file_starts: List<Int> = [],
+  // Where the files that the client passes over begin.
+  unchanged: List<Int> = [],
+}
+
+// Returns the start of the file that has the byte at `offset`.
+pub fn Stream.file_start(self, offset: Int) -> Int {
+  @file_starts.last_where(start => start <= offset) else 0
+}
 
 // Returns the end of the file that has the byte at `offset`.
-fn Stream.file_end(self, offset: Int) -> Int {
+pub fn Stream.file_end(self, offset: Int) -> Int {
   @file_starts.first_where(start => start > offset) else @bytes.size
 }
 
 fn Stream.is_in_tiny_file(self, settings: Settings, offset: Int) -> Bool {
-  file_start = @file_starts.last_where(start => start <= offset) else 0
-  offset < @bytes.size and @file_end(offset) - file_start < settings.tiny_file_size
+  offset < @bytes.size and @file_end(offset) - @file_start(offset) < settings.tiny_file_size
 }
 
 // Counts the zeros from `offset` on, as far as the end of their file.
@@ -27,6 +36,12 @@ fn Stream.zeros_at(self, offset: Int) -> Int {
 pub fn pieces(settings: Settings, stream: Stream) -> List<Piece> {
   var found = List<Piece>(), start = 0
   while start < stream.bytes.size {
+    if stream.unchanged.has(start) {
+      found.push(Piece { kind: :unchanged, offset: start, size: stream.file_end(start) - start })
+      start = stream.file_end(start)
+      continue
+    }
+
     is_run = stream.zeros_at(start) >= settings.min_zero_run
     end = if is_run {
       start + stream.zeros_at(start)

@@ -3,12 +3,19 @@
 import random
 import ../checkpoints { Progress }
 import ../chunker { Chunker, Piece }
-import ./client { any_settings, any_stream, collect, cut, noise, push, small, stream_of }
+import ./client {
+  any_second_stream, any_settings, any_stream, collect, cut, noise, push, small, stream_of,
+}
 
 test "a backup that's interrupted again and again has the same cuts" (seed: Int) {
   var rng = random.new(seed)
   settings = any_settings(edit rng)
-  stream = any_stream(edit rng, settings)
+  stream = if each(true, false) {
+    any_stream(edit rng, settings)
+  } else {
+    any_second_stream(edit rng, settings)
+  }
+
   var chunker = Chunker.new(settings), pieces = List<Piece>()
   var saved = chunker.checkpoint(), saved_count = 0, interruptions = 0
   var is_finished = false
