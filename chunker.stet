@@ -2,7 +2,7 @@
 //
 // Call `begin_file` before each file, push its bytes, and after each push call `next` until it
 // returns none. At the end of the stream, call `finish`, and collect the last pieces in the same
-// way. A file that's the same as in an earlier backup needn't be read: see `pass_over_file`.
+// way. What you already know needn't be read: see `push_hole` and `pass_over_file`.
 
 part laws, savings, accepted, proofs/windows
 
@@ -37,6 +37,14 @@ pub type PushProblem =
   // The stream's offsets would no longer fit in 63 bits.
   | too_long
 
+pub type HoleProblem =
+  // `finish` has been called.
+  | finished
+  // The count is below 0.
+  | negative
+  // The stream's offsets would no longer fit in 63 bits.
+  | too_long
+
 pub type PassOverProblem =
   // `finish` has been called.
   | finished
@@ -49,7 +57,8 @@ pub type PassOverProblem =
   // The stream was resumed inside a file, and none of the rest of that file has been given yet.
   | inside_file
 
-// A part of the stream whose bytes aren't in the buffer.
+// A part of the stream whose bytes aren't in the buffer. It's an unchanged file, or the middle of a
+// long hole.
 type Gap = Piece where it.kind is not :data and it.size >= 1
 
 pub type Chunker {
@@ -163,15 +172,28 @@ export fn Chunker.push(edit self, bytes: [u8]) fails PushProblem {
   if @is_finished { fail :finished }
   if bytes.size > Int.max_value() - @push_offset() { fail :too_long }
 
-  // Waiting until half of the buffer is done with keeps this from moving bytes over and over.
-  if @piece_start >= @buffer.size - @piece_start {
-    @buffer.remove_range(0, @piece_start)
-    (@piece_start, @pending_start) = (0, @pending_start - @piece_start)
-    @file_starts.remove_range(0, @passed_files)
-    @passed_files = 0
-  }
-
+  @make_room()
   @buffer.extend(bytes)
+}
+
+// Adds `count` zeros to the current file. The pieces are those that pushing the zeros would give,
+// but however many there are, it costs no more than a push of `min_zero_run + 1` bytes. A call that
+// fails changes nothing.
+export fn Chunker.push_hole(edit self, count: Int) fails HoleProblem {
+  offset = @push_offset()
+  if @is_finished { fail :finished }
+  if count < 0 { fail :negative }
+  if count > Int.max_value() - offset { fail :too_long }
+
+  // The zeros before the gap show that a long run begins. One is kept after it, for `next_zeros` to
+  // leave pending.
+  front = Int(@progress.settings.min_zero_run)
+  kept = min(count, front + 1)
+  @make_room()
+  @buffer.grow_by(kept, 0)
+  if count > kept {
+    @add_gap(Piece { kind: :zeros, offset: offset + front, size: count - kept })
+  }
 }
 
 // Adds a whole file by its size alone, and `next` returns it as one `unchanged` piece. It ends any
@@ -189,8 +211,7 @@ export fn Chunker.pass_over_file(edit self, size: Int) fails PassOverProblem {
   if offset == @progress.offset and not @progress.is_file_start { fail :inside_file }
 
   @begin_file()
-  @gaps.push_back(Piece { kind: :unchanged, offset, size })
-  @gap_total += size
+  @add_gap(Piece { kind: :unchanged, offset, size })
 }
 
 // Ends the stream, so that `next` can return the pieces that it was holding back.
@@ -268,6 +289,22 @@ fn Chunker.before_gap(self) -> [u8] {
 
 fn Chunker.pending_files(self) -> [Int] { @file_starts[@passed_files..] }
 
+// Drops the bytes and the files that are done with.
+fn Chunker.make_room(edit self) {
+  // Waiting until half of the buffer is done with keeps this from moving bytes over and over.
+  if @piece_start >= @buffer.size - @piece_start {
+    @buffer.remove_range(0, @piece_start)
+    (@piece_start, @pending_start) = (0, @pending_start - @piece_start)
+    @file_starts.remove_range(0, @passed_files)
+    @passed_files = 0
+  }
+}
+
+fn Chunker.add_gap(edit self, gap: Gap) {
+  @gaps.push_back(gap)
+  @gap_total += gap.size
+}
+
 fn Chunker.window(self) -> Window {
   claim if @pending().size > 0 { result.is_valid() }
 
@@ -284,7 +321,16 @@ fn Chunker.window(self) -> Window {
 // Counts the zeros of a long run in place of keeping them, and returns the run once it has ended.
 fn Chunker.next_zeros(edit self) -> Piece? {
   file_end = @pending_files().first() else @push_offset()
-  count = zeros.count_leading(@before_gap().first_items(file_end - @progress.offset))
+  var count = @leading_zeros(file_end)
+  while @gaps.first() is some(gap)
+      and gap.kind is :zeros
+      and gap.offset == @progress.offset + count {
+    @advance(count)
+    @pass_gap()
+    @progress.zero_count += count + gap.size
+    count = @leading_zeros(file_end)
+  }
+
   has_ended = @progress.offset + count < @push_offset() or @is_finished
 
   // Until then one zero stays pending, so that `begin_file` can still end the run after it.
@@ -296,6 +342,11 @@ fn Chunker.next_zeros(edit self) -> Piece? {
 
   size = replace(edit @progress.zero_count, 0)
   Piece { kind: :zeros, offset: @progress.offset - size, size }
+}
+
+// Counts the zeros that come next, as far as the first gap or `file_end`.
+fn Chunker.leading_zeros(self, file_end: Int) -> Size {
+  zeros.count_leading(@before_gap().first_items(file_end - @progress.offset))
 }
 
 // Returns the unchanged file that comes next. Like any piece with the stream's last byte, it waits

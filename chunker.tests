@@ -102,3 +102,17 @@ test "nothing piles up if the pieces are collected after each unchanged file" {
     if not bytes.is_empty() { chunker.push(bytes) }
   }
 }
+
+test "nothing piles up if the pieces are collected after each hole" {
+  has_files = each(true, false)
+  bytes = each("", "a")
+  var chunker = Chunker.new(fixed_size)
+  for _ in 0..1000 {
+    if has_files { chunker.begin_file() }
+    chunker.push_hole(1 << 40)
+    while chunker.next() is not none {}
+    expect chunker.buffer.size <= 2 * cuts.window_size(fixed_size) + 2
+    expect chunker.file_starts.size <= 5 and chunker.gaps.is_empty()
+    if not bytes.is_empty() { chunker.push(bytes) }
+  }
+}

@@ -138,6 +138,41 @@ pub fn push(edit chunker: Chunker, stream: Stream, size: Size) {
   chunker.push(stream.bytes[offset..end].first_items(size))
 }
 
+// Gives at most `size` of the file's next zeros as a hole, or does as `push` does if there are
+// none.
+pub fn push_sparsely(edit chunker: Chunker, stream: Stream, size: Size) {
+  offset = chunker.push_offset()
+  bytes = stream.bytes[offset..stream.file_end(offset)].first_items(size)
+  if stream.unchanged.has(offset) or bytes.first() != 0 {
+    return push(edit chunker, stream, bytes.find(0) else size)
+  }
+
+  if stream.file_starts.has(offset) { chunker.begin_file() }
+  chunker.push_hole(bytes.find_where(byte => byte != 0) else bytes.size)
+}
+
+// Cuts a stream with holes and pushes of random sizes, and sometimes collects nothing until the
+// end.
+pub fn cut_sparsely(settings: Settings, stream: Stream, edit rng: random.Rng) -> List<Piece> {
+  var chunker = Chunker.new(settings), pieces = List<Piece>()
+  hole_chance = if rng.chance(0.3) { 1.0 } else { 0.7 }
+  collect_chance = if rng.chance(0.3) { 0.0 } else { rng.float() }
+  while chunker.push_offset() < stream.bytes.size {
+    size = rng.between(0, 3 * Int(settings.min_zero_run) + 3)
+    if rng.chance(hole_chance) {
+      push_sparsely(edit chunker, stream, size)
+    } else {
+      push(edit chunker, stream, size)
+    }
+
+    while rng.chance(collect_chance) and collect(edit chunker, stream, edit pieces) {}
+  }
+
+  chunker.finish()
+  while collect(edit chunker, stream, edit pieces) {}
+  pieces
+}
+
 // Finishes the stream, and returns the pieces that are left.
 pub fn last_pieces(edit chunker: Chunker) -> List<Piece> {
   var pieces = List<Piece>()

@@ -4,16 +4,18 @@ import random
 import ../checkpoints { Progress }
 import ../chunker { Chunker, Piece }
 import ./client {
-  any_second_stream, any_settings, any_stream, collect, cut, noise, push, small, stream_of,
+  any_second_stream, any_settings, any_stream, collect, cut, noise, push, push_sparsely, small,
+  stream_of,
 }
 
 test "a backup that's interrupted again and again has the same cuts" (seed: Int) {
   var rng = random.new(seed)
   settings = any_settings(edit rng)
-  stream = if each(true, false) {
-    any_stream(edit rng, settings)
-  } else {
+  is_second = each(false, true)  // A second backup has holes and unchanged files.
+  stream = if is_second {
     any_second_stream(edit rng, settings)
+  } else {
+    any_stream(edit rng, settings)
   }
 
   var chunker = Chunker.new(settings), pieces = List<Piece>()
@@ -28,7 +30,12 @@ test "a backup that's interrupted again and again has the same cuts" (seed: Int)
       (saved, saved_count) = (chunker.checkpoint(), pieces.size)
     } else if not collect(edit chunker, stream, edit pieces) {
       if is_finished { break }
-      push(edit chunker, stream, rng.between(0, settings.max_size))
+      if is_second and rng.chance(0.7) {
+        push_sparsely(edit chunker, stream, rng.between(0, 2 * settings.max_size))
+      } else {
+        push(edit chunker, stream, rng.between(0, settings.max_size))
+      }
+
       is_finished = chunker.push_offset() == stream.bytes.size
       if is_finished { chunker.finish() }
     }

@@ -125,6 +125,7 @@ test "after resuming inside a file, some of that file has to come first" {
   expect chunker.pass_over_file(350_000) fails :inside_file
   chunker.begin_file()
   chunker.push("")
+  chunker.push_hole(0)
   expect chunker.pass_over_file(350_000) fails :inside_file
   chunker.push(file.bytes.last_items(65_897))
   chunker.pass_over_file(350_000)
@@ -142,7 +143,7 @@ test "resuming in a long run of zeros is inside a file too" {
 
   var second = Chunker.resume(first.checkpoint())
   expect second.pass_over_file(64) fails :inside_file
-  second.push([0])
+  if each(true, false) { second.push([0]) } else { second.push_hole(1) }
   second.pass_over_file(64)
   expect last_pieces(edit second) == [piece_of(:zeros, 0, 5000), piece_of(:unchanged, 5000, 64)]
 }
