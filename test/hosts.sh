@@ -8,6 +8,7 @@ compile() { cc -O2 -Wall -Wextra -Werror -iquote dist/c "hosts/c/$1.c" dist/c/li
 compile pieces
 sh hosts/c/test_pieces.sh dist/pieces
 sh hosts/c/test_changed_files.sh dist/pieces
+sh hosts/c/test_unchanged_files.sh dist/pieces
 
 compile large
 dist/large

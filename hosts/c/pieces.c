@@ -1,10 +1,11 @@
 // Lists the pieces of some files, as a backup client would find them.
 //
-//   pieces [--resume CHECKPOINT] FILE...
+//   pieces [--resume CHECKPOINT] [--unchanged] FILE [[--unchanged] FILE]...
 //
 // Each line has a piece's kind, offset, size and fingerprint, and then a checkpoint. Given that
 // checkpoint and the same list of names, this prints the lines that came after it, whatever has
-// happened since to the files that it had finished.
+// happened since to the files that it had finished. A file that's marked `--unchanged` is one
+// line, and isn't read, unless it's tiny, isn't a regular file or is the one that's resumed inside.
 #define _POSIX_C_SOURCE 200809L
 #define _FILE_OFFSET_BITS 64
 #include <errno.h>
@@ -20,13 +21,18 @@
 typedef struct { int64_t file, bytes; } Place;
 
 typedef struct {
+  const char *path;
+  bool is_unchanged;
+  // Its size as it was given to the chunker, or INT64_MAX until its end has been seen.
+  int64_t size;
+} File;
+
+typedef struct {
   chunker_Chunker chunker;
-  char **paths;
+  File *files;
   int file_count;
   // The place after the latest piece. The reading is ahead of it, perhaps by many files.
   Place place;
-  // Each file's size as it was read, or INT64_MAX until its end has been seen.
-  int64_t *sizes;
 } Backup;
 
 // A checkpoint that's printed is the library's, and then three little-endian numbers: the two of a
@@ -81,8 +87,8 @@ static void print_checkpoint(const Backup *backup) {
 static void pass_piece(Backup *backup, chunker_Piece piece) {
   Place *place = &backup->place;
   place->bytes += piece.size;
-  while (place->bytes > 0 && place->bytes >= backup->sizes[place->file]) {
-    place->bytes -= backup->sizes[place->file++];
+  while (place->bytes > 0 && place->bytes >= backup->files[place->file].size) {
+    place->bytes -= backup->files[place->file++].size;
   }
 }
 
@@ -95,7 +101,8 @@ static void print_ready_pieces(Backup *backup) {
       printf("data %" PRId64 " %" PRId64 " %016" PRIx64 " ", piece.offset, piece.size,
              fingerprint(chunker_Chunker_piece_bytes(chunker)));
     } else {
-      printf("zeros %" PRId64 " %" PRId64 " - ", piece.offset, piece.size);
+      const char *kind = piece.kind == chunker_Kind_zeros ? "zeros" : "unchanged";
+      printf("%s %" PRId64 " %" PRId64 " - ", kind, piece.offset, piece.size);
     }
 
     // A real client saves the checkpoint only when every piece so far has been uploaded.
@@ -127,13 +134,13 @@ static void skip_bytes(FILE *file, const char *path, int64_t count) {
 // Pushes a file from this place to its end.
 static void push_file(Backup *backup, Place from) {
   chunker_Chunker *chunker = &backup->chunker;
-  const char *path = backup->paths[from.file];
+  const char *path = backup->files[from.file].path;
   FILE *file = fopen(path, "rb");
   if (!file) die(path, strerror(errno));
 
   if (from.bytes > 0) skip_bytes(file, path, from.bytes);
   int64_t file_start = chunker_Chunker_push_offset(chunker) - from.bytes;
-  backup->sizes[from.file] = INT64_MAX;
+  backup->files[from.file].size = INT64_MAX;
   chunker_Chunker_begin_file(chunker);
   static uint8_t block[128 * 1024];
   size_t size;
@@ -146,7 +153,25 @@ static void push_file(Backup *backup, Place from) {
 
   if (ferror(file)) die(path, strerror(errno));
   fclose(file);
-  backup->sizes[from.file] = chunker_Chunker_push_offset(chunker) - file_start;
+  backup->files[from.file].size = chunker_Chunker_push_offset(chunker) - file_start;
+}
+
+// Gives a whole file by its size, without opening it. Returns false if it has to be read after all.
+static bool pass_over_file(Backup *backup, File *file) {
+  struct stat status;
+  if (stat(file->path, &status) != 0) die(file->path, strerror(errno));
+  if (!S_ISREG(status.st_mode)) return false;
+
+  // The library knows what's tiny with this stream's settings.
+  chunker_NothingOrPassOverProblem passed = chunker_Chunker_pass_over_file(&backup->chunker, status.st_size);
+  if (passed.kind != chunker_NothingOrPassOverProblem_ok) {
+    if (passed.failed == chunker_PassOverProblem_too_long) die(file->path, "the stream is too long");
+    return false;
+  }
+
+  file->size = status.st_size;
+  print_ready_pieces(backup);
+  return true;
 }
 
 static void start(Backup *backup) {
@@ -183,29 +208,43 @@ static void resume(Backup *backup, const char *hex) {
   backup->place = (Place){file, bytes};
 }
 
+// Lists the files that the arguments name. Returns false if a mark has no name after it.
+static bool list_files(Backup *backup, char **args, int count) {
+  bool is_marked = false;
+  for (int i = 0; i < count; i++) {
+    bool is_mark = strcmp(args[i], "--unchanged") == 0;
+    if (is_mark && is_marked) return false;
+    if (!is_mark) backup->files[backup->file_count++] = (File){.path = args[i], .is_unchanged = is_marked};
+    is_marked = is_mark;
+  }
+  return !is_marked;
+}
+
 int main(int argc, char **argv) {
   bool is_resuming = argc > 1 && strcmp(argv[1], "--resume") == 0;
   int first_file = is_resuming ? 3 : 1;
-  if (first_file >= argc) {
-    fputs("usage: pieces [--resume CHECKPOINT] FILE...\n", stderr);
+  Backup backup = {.files = calloc(argc, sizeof *backup.files)};
+  if (!backup.files) die("the files", strerror(errno));
+  if (first_file >= argc || !list_files(&backup, argv + first_file, argc - first_file)) {
+    fputs("usage: pieces [--resume CHECKPOINT] [--unchanged] FILE [[--unchanged] FILE]...\n", stderr);
+    free(backup.files);
     return 2;
   }
 
-  Backup backup = {.paths = argv + first_file, .file_count = argc - first_file};
-  backup.sizes = calloc(backup.file_count, sizeof *backup.sizes);
-  if (!backup.sizes) die("the files", strerror(errno));
   if (is_resuming) resume(&backup, argv[2]);
   else start(&backup);
 
   // The files before the place are finished, and aren't even opened.
   for (Place from = backup.place; from.file < backup.file_count; from = (Place){from.file + 1, 0}) {
+    File *file = &backup.files[from.file];
+    if (file->is_unchanged && from.bytes == 0 && pass_over_file(&backup, file)) continue;
     push_file(&backup, from);
   }
 
   chunker_Chunker_finish(&backup.chunker);
   print_ready_pieces(&backup);
   chunker_drop_Chunker(&backup.chunker);
-  free(backup.sizes);
+  free(backup.files);
   if (fflush(stdout) != 0 || ferror(stdout)) die("the output", "it couldn't be written");
   return 0;
 }
