@@ -10,6 +10,9 @@ sh hosts/c/test_pieces.sh dist/pieces
 sh hosts/c/test_changed_files.sh dist/pieces
 sh hosts/c/test_unchanged_files.sh dist/pieces
 
+compile misinformed_pieces
+sh hosts/c/test_holes.sh dist/pieces dist/misinformed_pieces
+
 compile large
 dist/large
 

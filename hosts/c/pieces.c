@@ -6,7 +6,8 @@
 // checkpoint and the same list of names, this prints the lines that came after it, whatever has
 // happened since to the files that it had finished. A file that's marked `--unchanged` is one
 // line, and isn't read, unless it's tiny, isn't a regular file or is the one that's resumed inside.
-#define _POSIX_C_SOURCE 200809L
+// Nor are the holes of any file, if the system can say where they are.
+#define _GNU_SOURCE  // For SEEK_HOLE and SEEK_DATA.
 #define _FILE_OFFSET_BITS 64
 #include <errno.h>
 #include <inttypes.h>
@@ -14,6 +15,7 @@
 #include <stdlib.h>
 #include <string.h>
 #include <sys/stat.h>
+#include <unistd.h>
 #include "chunker.h"
 
 // Where the next byte is: in which file of the list, counting from 0, and after how many of its
@@ -43,6 +45,8 @@ enum {
   CHECK_AT = BYTES_AT + 8,
   SAVED_SIZE = CHECK_AT + 8,
 };
+
+enum { PUSH_SIZE = 128 * 1024 };
 
 static _Noreturn void die(const char *subject, const char *problem) {
   fprintf(stderr, "pieces: %s: %s\n", subject, problem);
@@ -131,6 +135,56 @@ static void skip_bytes(FILE *file, const char *path, int64_t count) {
   ungetc(byte, file);
 }
 
+typedef struct { int64_t start, end; } Hole;
+
+// Returns a file's first hole from `from` on. If the system knows of none, it's one that no file reaches.
+static Hole find_hole(FILE *file, const char *path, int64_t from) {
+  const Hole no_hole = {INT64_MAX, INT64_MAX};
+#ifdef SEEK_HOLE
+  int fd = fileno(file);
+  struct stat status;
+  if (fstat(fd, &status) != 0) die(path, strerror(errno));
+  if (!S_ISREG(status.st_mode) || from >= status.st_size) return no_hole;
+
+  // It takes longer to ask than to read a small file that's all on the disk. A large one may have
+  // room set aside that was never written, and that counts as a hole.
+  if (status.st_size <= PUSH_SIZE && status.st_size <= 512 * status.st_blocks) return no_hole;
+
+  // Asking moves the descriptor, which `file` expects to find where it left it.
+  off_t position = lseek(fd, 0, SEEK_CUR);
+  Hole hole = {.start = lseek(fd, from, SEEK_HOLE)};
+  if (position < 0 || hole.start < 0) return no_hole;
+  if (hole.start < status.st_size) hole.end = lseek(fd, hole.start, SEEK_DATA);
+
+  // A hole with no data after it goes on to the file's size, if there really is a byte there.
+  uint8_t last;
+  if (hole.end < 0 && errno == ENXIO && pread(fd, &last, 1, status.st_size - 1) == 1 && last == 0) {
+    hole.end = status.st_size;
+  }
+
+  if (lseek(fd, position, SEEK_SET) < 0) die(path, strerror(errno));
+  if (from <= hole.start && hole.start < hole.end) return hole;
+#else
+  (void)file, (void)path, (void)from;
+#endif
+  return no_hole;
+}
+
+// Pushes the next `count` bytes of a file. Returns false if it ends first.
+static bool push_bytes(Backup *backup, FILE *file, const char *path, int64_t count) {
+  static uint8_t block[PUSH_SIZE];
+  while (count > 0) {
+    size_t size = fread(block, 1, count < PUSH_SIZE ? count : PUSH_SIZE, file);
+    if (size == 0) return false;
+    if (chunker_Chunker_push(&backup->chunker, (chunker_Bytes){block, size}).kind != chunker_NothingOrPushProblem_ok) {
+      die(path, "the stream is too long");
+    }
+    print_ready_pieces(backup);
+    count -= size;
+  }
+  return true;
+}
+
 // Pushes a file from this place to its end.
 static void push_file(Backup *backup, Place from) {
   chunker_Chunker *chunker = &backup->chunker;
@@ -142,13 +196,15 @@ static void push_file(Backup *backup, Place from) {
   int64_t file_start = chunker_Chunker_push_offset(chunker) - from.bytes;
   backup->files[from.file].size = INT64_MAX;
   chunker_Chunker_begin_file(chunker);
-  static uint8_t block[128 * 1024];
-  size_t size;
-  while ((size = fread(block, 1, sizeof block, file)) > 0) {
-    if (chunker_Chunker_push(chunker, (chunker_Bytes){block, size}).kind != chunker_NothingOrPushProblem_ok) {
+  for (int64_t at = from.bytes; at < INT64_MAX;) {
+    Hole hole = find_hole(file, path, at);
+    if (!push_bytes(backup, file, path, hole.start - at)) break;
+    if (chunker_Chunker_push_hole(chunker, hole.end - hole.start).kind != chunker_NothingOrHoleProblem_ok) {
       die(path, "the stream is too long");
     }
     print_ready_pieces(backup);
+    at = hole.end;
+    if (fseeko(file, at, SEEK_SET) != 0) die(path, strerror(errno));
   }
 
   if (ferror(file)) die(path, strerror(errno));
