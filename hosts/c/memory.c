@@ -72,6 +72,52 @@ static void run(Backup backup) {
   expect(held == 0, "dropping the chunker frees all of it");
 }
 
+// Gives `count` holes or unchanged files of one length, with a byte after every other one if asked.
+// Returns the most memory that was held.
+static size_t run_unread(bool is_hole, int64_t length, int count, bool has_bytes, bool is_collecting) {
+  most_held = 0;
+  chunker_Settings settings = chunker_default_settings();
+  chunker_ChunkerOrSettingsProblem made = chunker_Chunker_new(&settings);
+  expect(made.kind == chunker_ChunkerOrSettingsProblem_ok, "the settings are accepted");
+  chunker_Chunker *chunker = &made.ok;
+
+  for (int i = 0; i < count; i++) {
+    if (i % 3 == 0) chunker_Chunker_begin_file(chunker);
+    if (is_hole) {
+      expect(chunker_Chunker_push_hole(chunker, length).kind == chunker_NothingOrHoleProblem_ok, "a hole is accepted");
+    } else {
+      expect(chunker_Chunker_pass_over_file(chunker, length).kind == chunker_NothingOrPassOverProblem_ok, "a file is accepted");
+    }
+    while (is_collecting && chunker_Chunker_next(chunker).is_some) {}
+    if (!has_bytes || i % 2 == 0) continue;
+    chunker_Bytes byte = {(const uint8_t *)"x", 1};
+    expect(chunker_Chunker_push(chunker, byte).kind == chunker_NothingOrPushProblem_ok, "a push is accepted");
+    while (is_collecting && chunker_Chunker_next(chunker).is_some) {}
+  }
+
+  chunker_Chunker_finish(chunker);
+  int64_t covered = 0;
+  chunker_PieceOrNone next;
+  while ((next = chunker_Chunker_next(chunker)).is_some) covered = next.value.offset + next.value.size;
+  expect(covered == length * count + (has_bytes ? count / 2 : 0), "the pieces cover the stream");
+  chunker_drop_Chunker(chunker);
+  expect(held == 0, "dropping the chunker frees all of it");
+  return most_held;
+}
+
+static void check_unread(bool is_hole, bool has_bytes) {
+  const int64_t tebibyte = (int64_t)MIB * MIB;
+  size_t collected = run_unread(is_hole, tebibyte, 1000000, has_bytes, true);
+  size_t waiting = run_unread(is_hole, tebibyte, 1000, has_bytes, false);
+  printf("%-18s %6zu bytes, or %zu for each that waits\n", is_hole ? "holes" : "unchanged files", collected, waiting / 1000);
+  expect(collected == run_unread(is_hole, tebibyte, 1000, has_bytes, true), "more calls take no more memory");
+  expect(collected == run_unread(is_hole, MIB, 1000, has_bytes, true), "nor do longer ones");
+  expect(waiting == run_unread(is_hole, MIB, 1000, has_bytes, false), "even if they wait to be collected");
+
+  size_t kept_bytes = is_hole ? chunker_default_settings().min_zero_run + 1 : 0;
+  expect(waiting <= 2 * 1000 * (kept_bytes + 32), "each one that waits is within the limit");
+}
+
 int main(void) {
   static const chunker_Allocator counting = {allocate, allocate_zeros, resize, release};
   chunker_use_allocator(&counting);
@@ -98,4 +144,8 @@ int main(void) {
   };
 
   for (size_t i = 0; i < sizeof backups / sizeof *backups; i++) run(backups[i]);
+
+  for (int is_hole = 0; is_hole < 2; is_hole++) {
+    for (int has_bytes = 0; has_bytes < 2; has_bytes++) check_unread(is_hole, has_bytes);
+  }
 }
