@@ -4,7 +4,7 @@
 // returns none. At the end of the stream, call `finish`, and collect the last pieces in the same
 // way. What you already know needn't be read: see `push_hole` and `pass_over_file`.
 
-part laws, savings, accepted, proofs/windows
+part laws, savings, accepted, proofs/gaps, proofs/steps, proofs/windows
 
 must not panic
 
@@ -80,20 +80,61 @@ pub type Chunker {
   is_finished: Bool = false,
 }
   claim @piece_start <= @pending_start <= @buffer.size and @passed_files <= @file_starts.size
-  claim @progress.offset + @buffer.size - @pending_start <= Int.max_value()
+  claim @progress.offset + @buffer.size - @pending_start + @gap_total <= Int.max_value()
   claim every i in @passed_files..@file_starts.size {
-    @progress.offset < @file_starts[i] <= @progress.offset + @buffer.size - @pending_start
+    @progress.offset
+      < @file_starts[i]
+      <= @progress.offset + @buffer.size - @pending_start + @gap_total
   }
   claim every i in 0..@file_starts.size {
     every j in i + 1..@file_starts.size { @file_starts[i] < @file_starts[j] }
   }
-  // Only the files that begin in the buffer are kept, however many came before.
-  claim every i in 0..@passed_files {
-    @progress.offset - @pending_start < @file_starts[i] <= @progress.offset
+  claim every i in 0..@passed_files { @file_starts[i] <= @progress.offset }
+  claim @gap_total == total_size(@gaps.into_list())
+  claim lie_between(
+    @gaps.into_list(),
+    @progress.offset,
+    @progress.offset + @buffer.size - @pending_start + @gap_total,
+  )
+  // Only a file that follows a byte of the buffer is kept, however many came before.
+  claim @passed_files <= @pending_start
+  claim every start in @file_starts {
+    every gap in @gaps.into_list() {
+      start < gap.offset or start > gap.end() or start == gap.offset and gap.kind is :unchanged
+    }
   }
 
-// The bytes that have been pushed, and aren't in any piece that has been returned.
-spec fn Chunker.owed(self) -> [u8] { repeated_byte(0, @progress.zero_count) + @pending() }
+spec fn Piece.end(self) -> Int { @offset + @size }
+
+spec fn total_size(gaps: [Gap]) -> Int { gaps.sum(gap => gap.size) }
+
+// Whether the gaps are in order, and within these offsets.
+spec fn lie_between(gaps: [Gap], start: Int, end: Int) -> Bool {
+  (every gap in gaps { start <= gap.offset and gap.end() <= end }) and every j in 0..gaps.size {
+    every i in 0..j { gaps[i].end() <= gaps[j].offset }
+  }
+}
+
+// Puts zeros in the gaps of some bytes that begin at `offset`.
+spec fn with_gaps(bytes: [u8], offset: Int, gaps: [Gap]) -> [u8] {
+  claim result.size == bytes.size + total_size(gaps)
+
+  gap = gaps.first() else return bytes
+  before = max(min(gap.offset - offset, bytes.size), 0)
+  bytes[..before] + repeated_byte(0, gap.size) + with_gaps(bytes[before..], gap.end(), gaps[1..])
+}
+
+spec fn Chunker.gap_list(self) -> [Gap] { @gaps.into_list() }
+
+// The stream from the progress's offset on, as far as it has been given. Zeros stand in for the
+// bytes of an unchanged file.
+spec fn Chunker.ahead(self) -> [u8] { with_gaps(@pending(), @progress.offset, @gap_list()) }
+
+// The bytes that have been given, and aren't in any piece that has been returned.
+spec fn Chunker.owed(self) -> [u8] { repeated_byte(0, @progress.zero_count) + @ahead() }
+
+// The unchanged files among them.
+spec fn Chunker.owed_files(self) -> [Gap] { @gap_list().filter(gap => gap.kind is :unchanged) }
 
 // Where those begin in the stream.
 spec fn Chunker.owed_offset(self) -> Int { @progress.offset - @progress.zero_count }
@@ -105,7 +146,7 @@ spec fn Chunker.hold_limit(self) -> Int {
 
 // Whether every piece that's ready has been collected.
 spec fn Chunker.is_collected(self) -> Bool {
-  @piece_bytes().is_empty() and @pending().size < @hold_limit()
+  @piece_bytes().is_empty() and @pending().size < @hold_limit() and @gaps.size <= 1
 }
 
 export fn default_settings() -> Settings { Settings {} }
@@ -161,6 +202,7 @@ export fn Chunker.push(edit self, bytes: [u8]) fails PushProblem {
   claim (fails :finished) == old @is_finished
   claim if fails { identical(self, old self) } else { @owed() == (old self).owed() + bytes }
   claim @progress == old @progress and @is_finished == old @is_finished
+  claim @gap_list() == (old self).gap_list()
 
   // A client may push before it asks for the latest piece's bytes.
   claim @piece_bytes() == (old self).piece_bytes()
@@ -173,6 +215,7 @@ export fn Chunker.push(edit self, bytes: [u8]) fails PushProblem {
   if bytes.size > Int.max_value() - @push_offset() { fail :too_long }
 
   @make_room()
+  proof bytes_come_last(@pending(), @progress.offset, @gap_list(), bytes)
   @buffer.extend(bytes)
 }
 
@@ -180,20 +223,35 @@ export fn Chunker.push(edit self, bytes: [u8]) fails PushProblem {
 // but however many there are, it costs no more than a push of `min_zero_run + 1` bytes. A call that
 // fails changes nothing.
 export fn Chunker.push_hole(edit self, count: Int) fails HoleProblem {
-  offset = @push_offset()
+  claim (fails :finished) == old @is_finished
+  claim (fails :negative) == (not old @is_finished and count < 0)
+  claim fails == (old @is_finished or count < 0 or old @push_offset() + count > Int.max_value())
+  claim if fails {
+    identical(self, old self)
+  } else {
+    @owed() == (old self).owed() + repeated_byte(0, count)
+  }
+
+  claim @progress == old @progress and @is_finished == old @is_finished
+  claim @owed_files() == (old self).owed_files() and @piece_bytes() == (old self).piece_bytes()
+
+  // Memory doesn't depend on the count, and doesn't grow with the stream.
+  spec most_kept = (old @progress).settings.min_zero_run + 1
+  claim @buffer.size <= old @buffer.size + most_kept and @gaps.size <= old @gaps.size + 1
+  claim if succeeds and (old self).is_collected() { @buffer.size <= 2 * @hold_limit() + most_kept }
+  claim @file_starts.size <= old @file_starts.size
+
   if @is_finished { fail :finished }
   if count < 0 { fail :negative }
-  if count > Int.max_value() - offset { fail :too_long }
+  if count > Int.max_value() - @push_offset() { fail :too_long }
 
   // The zeros before the gap show that a long run begins. One is kept after it, for `next_zeros` to
   // leave pending.
-  front = Int(@progress.settings.min_zero_run)
-  kept = min(count, front + 1)
+  front = min(count, Int(@progress.settings.min_zero_run))
   @make_room()
-  @buffer.grow_by(kept, 0)
-  if count > kept {
-    @add_gap(Piece { kind: :zeros, offset: offset + front, size: count - kept })
-  }
+  @add_zeros(front)
+  if count > front + 1 { @add_gap(:zeros, count - front - 1) }
+  if count > front { @add_zeros(1) }
 }
 
 // Adds a whole file by its size alone, and `next` returns it as one `unchanged` piece. It ends any
@@ -203,6 +261,30 @@ export fn Chunker.push_hole(edit self, count: Int) fails HoleProblem {
 // Reuse the file's pieces from an earlier backup. It's up to you to know that the file hasn't
 // changed, and that the earlier backup had the same settings and checkpoint version.
 export fn Chunker.pass_over_file(edit self, size: Int) fails PassOverProblem {
+  spec is_size_allowed = size >= 1 and size >= (old @progress).settings.tiny_file_size
+  spec fits = old @push_offset() + size <= Int.max_value()
+  spec is_inside_file =
+    old @push_offset() == (old @progress).offset and not (old @progress).is_file_start
+
+  claim succeeds == (not old @is_finished and is_size_allowed and fits and not is_inside_file)
+  claim (fails :finished) == old @is_finished
+  claim (fails :no_bytes) == (not old @is_finished and size < 1)
+  claim (fails :tiny) == (not old @is_finished and 1 <= size < @progress.settings.tiny_file_size)
+  claim (fails :too_long) == (not old @is_finished and is_size_allowed and not fits)
+  claim if fails {
+    identical(self, old self)
+  } else {
+    @owed() == (old self).owed() + repeated_byte(0, size)
+      and @owed_files()
+        == (old self).owed_files() + [Piece { kind: :unchanged, offset: old @push_offset(), size }]
+  }
+
+  claim @progress == old @progress and @is_finished == old @is_finished
+  claim @piece_bytes() == (old self).piece_bytes()
+
+  // Memory doesn't depend on the size.
+  claim @buffer == old @buffer and @gaps.size <= old @gaps.size + 1
+
   offset = @push_offset()
   if @is_finished { fail :finished }
   if size < 1 { fail :no_bytes }
@@ -211,7 +293,7 @@ export fn Chunker.pass_over_file(edit self, size: Int) fails PassOverProblem {
   if offset == @progress.offset and not @progress.is_file_start { fail :inside_file }
 
   @begin_file()
-  @add_gap(Piece { kind: :unchanged, offset, size })
+  @add_gap(:unchanged, size)
 }
 
 // Ends the stream, so that `next` can return the pieces that it was holding back.
@@ -232,6 +314,13 @@ export fn Chunker.next(edit self) -> Piece? {
   claim @owed_offset() == (old self).owed_offset() + @contents(result).size
   claim if result is some(piece) {
     piece.offset == (old self).owed_offset() and piece.size == @contents(result).size
+  }
+
+  // An unchanged file comes back in its place, as a piece by itself.
+  claim if result is some(piece) and piece.kind is :unchanged {
+    (old self).owed_files() == [piece] + @owed_files()
+  } else {
+    (old self).owed_files() == @owed_files()
   }
 
   claim @piece_bytes().is_empty() or result is some(piece) and piece.kind is :data
@@ -261,6 +350,7 @@ export fn Chunker.next(edit self) -> Piece? {
     cuts.window_size(@progress.settings)
   }
 
+  prove @gaps.is_empty() or @before_gap().size > 0
   if @pending().size < needed { return none }
 
   :data(size) = cuts.first_cut(@progress.settings, @window()) else return @next_zeros()
@@ -276,14 +366,17 @@ export fn Chunker.piece_bytes(self) -> [u8] { @buffer[@piece_start..@pending_sta
 // The bytes that a client rebuilds from what `next` has just returned.
 spec fn Chunker.contents(self, piece: Piece?) -> [u8] {
   returned = piece else return []
-  if returned.kind is :zeros { repeated_byte(0, returned.size) } else { @piece_bytes() }
+  if returned.kind is :data { @piece_bytes() } else { repeated_byte(0, returned.size) }
 }
 
 fn Chunker.pending(self) -> [u8] { @buffer[@pending_start..] }
 
 // The pending bytes, as far as the first gap.
 fn Chunker.before_gap(self) -> [u8] {
+  claim result.size <= @pending().size and result == @ahead()[..result.size]
+
   gap = @gaps.first() else return @pending()
+  proof gaps_fit(@gap_list(), gap.offset, @push_offset())
   @pending()[..gap.offset - @progress.offset]
 }
 
@@ -300,13 +393,27 @@ fn Chunker.make_room(edit self) {
   }
 }
 
-fn Chunker.add_gap(edit self, gap: Gap) {
+fn Chunker.add_zeros(edit self, count: Size) {
+  proved require @push_offset() + count <= Int.max_value()
+  claim @ahead() == (old self).ahead() + repeated_byte(0, count)
+
+  proof bytes_come_last(@pending(), @progress.offset, @gap_list(), repeated_byte(0, count))
+  @buffer.grow_by(count, 0)
+}
+
+fn Chunker.add_gap(edit self, kind: Kind, size: Int) {
+  proved require kind is not :data and 1 <= size <= Int.max_value() - @push_offset()
+  proved require kind is :unchanged or not @file_starts.has(@push_offset())
+  claim @ahead() == (old self).ahead() + repeated_byte(0, size)
+
+  gap = Piece { kind, offset: @push_offset(), size }
+  proof a_gap_comes_last(@pending(), @progress.offset, @gap_list(), gap)
   @gaps.push_back(gap)
-  @gap_total += gap.size
+  @gap_total += size
 }
 
 fn Chunker.window(self) -> Window {
-  claim if @pending().size > 0 { result.is_valid() }
+  claim if @before_gap().size > 0 { result.is_valid() }
 
   bytes = @before_gap().first_items(cuts.window_size(@progress.settings))
   file_count = @pending_files().partition_point(start => start < @progress.offset + bytes.size)
@@ -320,17 +427,10 @@ fn Chunker.window(self) -> Window {
 
 // Counts the zeros of a long run in place of keeping them, and returns the run once it has ended.
 fn Chunker.next_zeros(edit self) -> Piece? {
-  file_end = @pending_files().first() else @push_offset()
-  var count = @leading_zeros(file_end)
-  while @gaps.first() is some(gap)
-      and gap.kind is :zeros
-      and gap.offset == @progress.offset + count {
-    @advance(count)
-    @pass_gap()
-    @progress.zero_count += count + gap.size
-    count = @leading_zeros(file_end)
-  }
+  claim result is none or @has_ended_a_run_since(old self)
+  claim result is not none or @progress == old @progress or @is_in_a_run_since(old self)
 
+  count = @pass_holes()
   has_ended = @progress.offset + count < @push_offset() or @is_finished
 
   // Until then one zero stays pending, so that `begin_file` can still end the run after it.
@@ -344,14 +444,39 @@ fn Chunker.next_zeros(edit self) -> Piece? {
   Piece { kind: :zeros, offset: @progress.offset - size, size }
 }
 
-// Counts the zeros that come next, as far as the first gap or `file_end`.
-fn Chunker.leading_zeros(self, file_end: Int) -> Size {
+// Moves past the gaps that a run of zeros goes on through, and counts the pending zeros after them.
+fn Chunker.pass_holes(edit self) -> Size {
+  claim terminates
+  claim @has_counted_zeros_since(old self)
+  claim result == @leading_zeros()
+  claim not (@gaps.size > 0
+    and @gap_list()[0].kind is :zeros
+    and @gap_list()[0].offset == @progress.offset + result)
+
+  loop {
+    invariant @has_counted_zeros_since(old self)
+    decreases @gaps.size
+
+    count = @leading_zeros()
+    gap = @gaps.first() else return count
+    if gap.kind is :unchanged or gap.offset > @progress.offset + count { return count }
+    @advance(count)
+    @pass_gap()
+    @progress.zero_count += count + gap.size
+  }
+}
+
+// Counts the zeros that come next, as far as a gap or the end of their file.
+fn Chunker.leading_zeros(self) -> Size {
+  file_end = @pending_files().first() else @push_offset()
   zeros.count_leading(@before_gap().first_items(file_end - @progress.offset))
 }
 
 // Returns the unchanged file that comes next. Like any piece with the stream's last byte, it waits
 // for more of the stream, or for `finish`.
 fn Chunker.next_gap(edit self) -> Piece? {
+  proved require @gaps.size > 0 and @gaps[0].offset == @progress.offset
+
   gap = @gaps[0]
   if gap.offset + gap.size == @push_offset() and not @is_finished { return none }
   @pass_gap()
@@ -360,6 +485,10 @@ fn Chunker.next_gap(edit self) -> Piece? {
 
 // Moves past the gap that comes next.
 fn Chunker.pass_gap(edit self) {
+  proved require @gaps.size > 0 and @gaps[0].offset == @progress.offset
+  claim (old self).ahead() == repeated_byte(0, old @gaps[0].size) + @ahead()
+  claim @gaps.size == old @gaps.size - 1 and @gap_list() == (old self).gap_list()[1..]
+
   gap = @gaps[0]
   @gaps.pop_front()
   @gap_total -= gap.size
@@ -370,9 +499,13 @@ fn Chunker.pass_gap(edit self) {
 // Moves past some of the pending bytes.
 fn Chunker.advance(edit self, size: Size) {
   proved require size <= @before_gap().size
+  claim (old self).ahead() == (old self).pending()[..size] + @ahead()
+  claim @gaps.size == old @gaps.size and @gap_list() == (old self).gap_list()
 
   offset = @progress.offset + size
   file_count = @pending_files().partition_point(start => start <= offset)
+  proof each_file_follows_a_byte(@pending_files(), @progress.offset, file_count)
+  proof bytes_come_first(@pending(), @progress.offset, @gap_list(), size)
   @progress.is_file_start = @pending_files()[..file_count].last() == offset
   @progress.offset = offset
   @pending_start += size

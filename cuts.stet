@@ -2,6 +2,8 @@
 // first byte on, up to a fixed size. Nothing is carried from one piece to the next, and that's why
 // cuts can't depend on how the bytes were pushed.
 
+part proofs/short_windows
+
 import ./marks { Search, first_mark, is_mark, last_fallback }
 import ./settings { ValidSettings }
 import ./zeros

@@ -65,13 +65,43 @@ pub proof fn an_offset_has_only_one_piece(
   claim a == b
 }
 
+// Whether this is an `unchanged` piece that stands for a whole file of the stream that isn't tiny.
+spec fn Stream.has_unchanged(self, settings: ValidSettings, piece: Piece) -> Bool {
+  piece.kind is :unchanged
+    and @has_file(piece.offset, piece.end())
+    and piece.size >= settings.tiny_file_size
+}
+
+spec fn is_in_any(files: [Gap], at: Int) -> Bool {
+  files.any(file => file.offset <= at < file.end())
+}
+
+spec fn Chunker.passes_over(self, at: Int) -> Bool { is_in_any(@owed_files(), at) }
+
+spec fn Chunker.knows_boundary(self, at: Int) -> Bool {
+  @pending_files().has(at) or @passes_over(at - 1)
+}
+
+// A hole's gap has a long run of zeros before it, which no data piece has cut into, and a zero
+// after it.
+spec fn Chunker.has_true_gap(self, stream: Stream, gap: Gap) -> Bool {
+  if gap.kind is :unchanged { return stream.has_unchanged(@progress.settings, gap) }
+  run_start = gap.offset - @progress.settings.min_zero_run
+  stream.has_zeros(run_start, gap.end() + 1)
+    and gap.end() < @push_offset()
+    and (@progress.zero_count > 0 or @progress.offset <= run_start)
+}
+
 spec fn Chunker.follows(self, stream: Stream) -> Bool {
   offset = @progress.offset
   end = @push_offset()
   end <= stream.bytes.size
-    and @pending() == stream.bytes[offset..end]
+    and (every at in offset..end {
+      @passes_over(at) or @ahead()[at - offset] == stream.bytes[at]
+    })
+    and (every gap in @gap_list() { @has_true_gap(stream, gap) })
     and (every start in @pending_files() { stream.is_boundary(start) })
-    and (every at in offset + 1..end { not stream.is_boundary(at) or @pending_files().has(at) })
+    and (every at in offset + 1..end { not stream.is_boundary(at) or @knows_boundary(at) })
     and (offset == stream.bytes.size or @progress.is_file_start == stream.is_boundary(offset))
     and (@progress.zero_count == 0
       or stream.has_run(@progress.settings, @owed_offset(), offset + 1))
@@ -80,9 +110,9 @@ spec fn Chunker.follows(self, stream: Stream) -> Bool {
 
 // Whether the client has called `begin_file`, if it has to before its next push.
 spec fn Chunker.is_ready_for_push(self, stream: Stream) -> Bool {
-  @pending().is_empty()
+  @push_offset() == @progress.offset
     or not stream.is_boundary(@push_offset())
-    or @pending_files().has(@push_offset())
+    or @knows_boundary(@push_offset())
 }
 
 pub fn new_follows(settings: Settings, stream: Stream) -> Chunker {
@@ -96,6 +126,7 @@ pub fn begin_file_follows(edit chunker: Chunker, stream: Stream) {
   proved require chunker.pending().is_empty() or stream.is_boundary(chunker.push_offset())
   claim chunker.follows(stream) and chunker.is_ready_for_push(stream)
 
+  proof a_gap_at_the_end_is_a_file(chunker, stream)
   chunker.begin_file()
 }
 
@@ -111,6 +142,42 @@ pub fn push_follows(edit chunker: Chunker, stream: Stream, size: Size) {
 
   start = chunker.push_offset()
   chunker.push(stream.bytes[start..start + size])
+  prove chunker.owed_files() == (old chunker).owed_files()
+  prove chunker.pending_files() == (old chunker).pending_files()
+  prove size == 0
+    or start == chunker.progress.offset
+    or not stream.is_boundary(start)
+    or (old chunker).knows_boundary(start)
+}
+
+// Any of a file's zeros may be given as a hole, in place of a push.
+pub fn push_hole_follows(edit chunker: Chunker, stream: Stream, count: Size) {
+  proved require chunker.follows(stream) and (count == 0 or chunker.is_ready_for_push(stream))
+  proved require count == 0
+    or stream.has_zeros(chunker.push_offset(), chunker.push_offset() + count)
+  claim chunker.follows(stream) and succeeds == not chunker.is_finished
+
+  chunker.push_hole(count)
+  prove chunker.pending_files() == (old chunker).pending_files()
+}
+
+// Any file that isn't tiny may be passed over, with no `begin_file` before or after it.
+pub fn pass_over_file_follows(edit chunker: Chunker, stream: Stream, size: Size) {
+  proved require chunker.follows(stream)
+  proved require stream.has_file(chunker.push_offset(), chunker.push_offset() + size)
+  claim chunker.follows(stream) and succeeds == (size >= chunker.progress.settings.tiny_file_size)
+  claim if succeeds { chunker.is_ready_for_push(stream) }
+
+  spec start = chunker.push_offset()
+  proof a_gap_at_the_end_is_a_file(chunker, stream)
+  chunker.pass_over_file(size)
+  prove every at: Int {
+    chunker.passes_over(at) == ((old chunker).passes_over(at) or start <= at < start + size)
+  }
+
+  prove every at in (old chunker).pending_files() { chunker.pending_files().has(at) }
+  prove every at in chunker.pending_files() { at == start or (old chunker).pending_files().has(at) }
+  prove start == chunker.progress.offset or chunker.knows_boundary(start)
 }
 
 pub fn finish_follows(edit chunker: Chunker, stream: Stream) {
@@ -161,11 +228,23 @@ pub proof fn resume_refuses_a_changed_byte(
 pub fn next_follows(edit chunker: Chunker, stream: Stream) -> Piece? {
   proved require chunker.follows(stream)
   claim chunker.follows(stream)
-  claim if result is some(piece) { stream.has_piece(chunker.progress.settings, piece) }
+  claim if result is some(piece) {
+    stream.has_piece(chunker.progress.settings, piece)
+      or stream.has_unchanged(chunker.progress.settings, piece)
+  }
+
   claim if (old chunker).is_ready_for_push(stream) { chunker.is_ready_for_push(stream) }
 
   proof sees_the_streams_window(chunker, stream)
-  chunker.next()
+  spec before = chunker
+  next = chunker.next()
+  prove chunker.has_moved_on_from(before)
+  prove if before.is_at_a_gap() { chunker.has_taken(before, next) }
+  prove if next is none { chunker.has_taken(before, next) }
+  prove if next is some(piece) and piece.kind is :data { chunker.has_taken(before, next) }
+  prove chunker.has_taken(before, next)
+  proof a_step_follows(before, chunker, next, stream)
+  next
 }
 
 // Once a chunker has enough bytes to choose a cut, more of the stream wouldn't change its choice.
@@ -173,20 +252,42 @@ proof fn sees_the_streams_window(chunker: Chunker, stream: Stream) {
   require chunker.follows(stream)
 
   spec settings = chunker.progress.settings
-  spec has_enough = chunker.pending().size >= cuts.window_size(settings)
-    or chunker.is_finished and chunker.pending().size > 0
-  claim if has_enough {
+  spec has_enough = chunker.before_gap().size >= cuts.window_size(settings)
+    or (chunker.is_finished or chunker.gaps.size > 0) and chunker.before_gap().size > 0
+  claim if has_enough and chunker.progress.zero_count == 0 {
     cuts.first_cut(settings, chunker.window()) == stream.cut_at(settings, chunker.progress.offset)
   }
 
-  if has_enough {
+  if has_enough and chunker.progress.zero_count == 0 {
     window = chunker.window()
-    starts = stream.starts_between(window.offset, window.offset + window.bytes.size)
-    prove window.bytes == stream.bytes[window.offset..].first_items(cuts.window_size(settings))
+    whole = stream.window_at(settings, window.offset)
+    end = window.offset + window.bytes.size
+    prove every at in window.offset..end { not chunker.passes_over(at) }
+    prove window.bytes == whole.bytes[..window.bytes.size]
 
     // The two lists of file starts are in order and have the same members, so they are equal.
+    starts = whole.file_starts[..whole.file_starts.partition_point(start => start < end)]
     prove every start in starts { window.file_starts.has(start) }
     prove every start in window.file_starts { starts.has(start) }  // And the reverse.
     same_members_sorted(window.file_starts, starts, (a, b) => a < b)
+    prove window.is_front_of(whole)
+
+    if window.bytes.size < whole.bytes.size {
+      gap = chunker.gap_list()[0]
+      prove gap.offset == end and chunker.has_true_gap(stream, gap)
+      if gap.kind is :unchanged {
+        count = starts.size
+        prove whole.file_starts.has(end)
+        prove whole.end_of(count) == window.bytes.size
+        a_file_ends_in_the_window(stream, settings, window.offset, count + 1, gap.end())
+        prove window.ends_before_a_large_file(settings, whole)
+      } else {
+        prove window.ends_with_a_long_run(settings)
+      }
+
+      cuts.the_front_is_enough(settings, window, whole)
+    } else {
+      prove window == whole
+    }
   }
 }

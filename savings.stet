@@ -29,8 +29,6 @@ spec fn Stream.seen_of_file(self, settings: ValidSettings, offset: Int, end: Int
   @bytes[offset..min(end, offset + settings.max_size + settings.min_zero_run)]
 }
 
-spec fn Piece.end(self) -> Int { @offset + @size }
-
 pub proof fn a_tiny_file_is_never_split(
   stream: Stream,
   settings: ValidSettings,

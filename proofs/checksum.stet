@@ -41,3 +41,23 @@ proof fn one_more_bit_agrees(a: u64, b: u64, number: u64, shift: Int) {
   require 0 <= shift <= 63, shift == 63 or a <<% (shift + 1) == b <<% (shift + 1)
   claim (a *% 2 +% number) <<% shift == (b *% 2 +% number) <<% shift by bits
 }
+
+pub proof fn later_bytes_dont_count(settings: ValidSettings, front: [u8], bytes: [u8], limit: Int) {
+  require limit <= front.size <= bytes.size, front == bytes[..front.size]
+  claim first_mark(settings, front, limit) == first_mark(settings, bytes, limit)
+  claim last_fallback(settings, front, limit) == last_fallback(settings, bytes, limit)
+  decreases limit
+
+  if limit >= 1 {
+    rolls_the_same(front, bytes, max(limit - 64, 0), limit)
+    later_bytes_dont_count(settings, front, bytes, limit - 1)
+  }
+}
+
+proof fn rolls_the_same(front: [u8], bytes: [u8], start: Int, end: Int) {
+  require end <= front.size <= bytes.size, front == bytes[..front.size]
+  claim rolled(0, front, start, end) == rolled(0, bytes, start, end)
+  decreases end
+
+  if end > 0 { rolls_the_same(front, bytes, start, end - 1) }
+}

@@ -1,0 +1,85 @@
+// Shows that a window may stop short at a chunker's gap, and give the cut that a whole one would.
+
+part of cuts
+
+pub spec fn Window.is_front_of(self, whole: Window) -> Bool {
+  @is_valid()
+    and whole.is_valid()
+    and @offset == whole.offset
+    and @is_file_start == whole.is_file_start
+    and @bytes.size <= whole.bytes.size
+    and @bytes == whole.bytes[..@bytes.size]
+    and @file_starts.size <= whole.file_starts.size
+    and @file_starts == whole.file_starts[..@file_starts.size]
+    and whole.end_of(@file_starts.size) >= @bytes.size
+}
+
+// Beyond the maximum, even a whole window may not show that the next file isn't tiny.
+pub spec fn Window.ends_before_a_large_file(self, settings: ValidSettings, whole: Window) -> Bool {
+  whole.end_of(@file_starts.size) == @bytes.size
+    and (@bytes.size > settings.max_size or not whole.is_tiny(settings, @file_starts.size + 1))
+}
+
+pub spec fn Window.ends_with_a_long_run(self, settings: ValidSettings) -> Bool {
+  start = @bytes.size - settings.min_zero_run
+  start >= @end_of(@file_starts.size - 1) and zeros.is_run(@bytes, start, settings.min_zero_run)
+}
+
+pub proof fn the_front_is_enough(settings: ValidSettings, front: Window, whole: Window) {
+  require front.is_front_of(whole)
+  require front.ends_before_a_large_file(settings, whole) or front.ends_with_a_long_run(settings)
+  claim first_cut(settings, front) == first_cut(settings, whole)
+
+  prove front.is_tiny(settings, 0) == whole.is_tiny(settings, 0)
+
+  if front.is_file_start and front.is_tiny(settings, 0) {
+    a_group_ends_the_same(settings, front, whole)
+    place = front.group_place(settings)
+    prove every end: Int {
+      if front.rounds_up(place, end) { whole.rounds_up(place, end) }
+    }
+  } else {
+    (file, whole_file) = (front.bytes[..front.end_of(0)], whole.bytes[..whole.end_of(0)])
+    if file.size < whole_file.size {
+      a_run_ends_the_search(settings, file, whole_file)
+    } else {
+      prove file == whole_file
+    }
+  }
+}
+
+proof fn a_group_ends_the_same(settings: ValidSettings, front: Window, whole: Window) {
+  require front.is_front_of(whole), front.is_tiny(settings, 0)
+  require front.ends_before_a_large_file(settings, whole) or front.ends_with_a_long_run(settings)
+  claim front.group_place(settings) == whole.group_place(settings)
+  claim front.group_place(settings) <= front.end_of(front.first_left_out(settings, 0) - 1)
+  claim front.first_left_out(settings, 0) == whole.first_left_out(settings, 0)
+
+  left_out = front.first_left_out(settings, 0)
+  prove every i in 0..left_out {
+    whole.end_of(i) == front.end_of(i) and whole.is_tiny(settings, i)
+  }
+
+  prove whole.is_tiny(settings, left_out) == front.is_tiny(settings, left_out)
+  prove whole.first_left_out(settings, 0) == left_out
+  marks.later_bytes_dont_count(settings, front.bytes, whole.bytes, front.end_of(left_out - 1))
+}
+
+proof fn a_run_ends_the_search(settings: ValidSettings, front: [u8], file: [u8]) {
+  spec length = settings.min_zero_run
+
+  require front.size < file.size, front == file[..front.size]
+  require zeros.is_run(front, front.size - length, length)
+
+  claim zeros.is_run(front, 0, length) == zeros.is_run(file, 0, length)
+  claim file_piece_size(settings, front) == file_piece_size(settings, file)
+
+  prove every place in 0..front.size - length + 1 {
+    must_end(settings, front, place) == must_end(settings, file, place)
+  }
+
+  limit = file_limit(settings, front, 0)
+  prove limit <= front.size - length
+  prove file_limit(settings, file, 0) == limit
+  marks.later_bytes_dont_count(settings, front, file, limit)
+}
