@@ -142,12 +142,7 @@ pub fn push_follows(edit chunker: Chunker, stream: Stream, size: Size) {
 
   start = chunker.push_offset()
   chunker.push(stream.bytes[start..start + size])
-  prove chunker.owed_files() == (old chunker).owed_files()
   prove chunker.pending_files() == (old chunker).pending_files()
-  prove size == 0
-    or start == chunker.progress.offset
-    or not stream.is_boundary(start)
-    or (old chunker).knows_boundary(start)
 }
 
 // Any of a file's zeros may be given as a hole, in place of a push.
@@ -175,7 +170,6 @@ pub fn pass_over_file_follows(edit chunker: Chunker, stream: Stream, size: Size)
     chunker.passes_over(at) == ((old chunker).passes_over(at) or start <= at < start + size)
   }
 
-  prove every at in (old chunker).pending_files() { chunker.pending_files().has(at) }
   prove every at in chunker.pending_files() { at == start or (old chunker).pending_files().has(at) }
   prove start == chunker.progress.offset or chunker.knows_boundary(start)
 }

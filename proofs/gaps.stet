@@ -27,7 +27,6 @@ proof fn bytes_come_last(bytes: [u8], offset: Int, gaps: [Gap], more: [u8]) {
     gaps_fit(gaps, gap.offset, end)
     before = gap.offset - offset
     bytes_come_last(bytes[before..], gap.end(), gaps[1..], more)
-    prove (bytes + more)[before..] == bytes[before..] + more
   }
 }
 
@@ -41,7 +40,6 @@ proof fn a_gap_comes_last(bytes: [u8], offset: Int, gaps: [Gap], last: Gap) {
   if gaps.first() is some(gap) {
     gaps_fit(gaps, gap.offset, last.offset)
     a_gap_comes_last(bytes[gap.offset - offset..], gap.end(), gaps[1..], last)
-    prove (gaps + [last])[1..] == gaps[1..] + [last]
   }
 }
 

@@ -30,21 +30,11 @@ pub proof fn the_front_is_enough(settings: ValidSettings, front: Window, whole: 
   require front.ends_before_a_large_file(settings, whole) or front.ends_with_a_long_run(settings)
   claim first_cut(settings, front) == first_cut(settings, whole)
 
-  prove front.is_tiny(settings, 0) == whole.is_tiny(settings, 0)
-
   if front.is_file_start and front.is_tiny(settings, 0) {
     a_group_ends_the_same(settings, front, whole)
-    place = front.group_place(settings)
-    prove every end: Int {
-      if front.rounds_up(place, end) { whole.rounds_up(place, end) }
-    }
   } else {
     (file, whole_file) = (front.bytes[..front.end_of(0)], whole.bytes[..whole.end_of(0)])
-    if file.size < whole_file.size {
-      a_run_ends_the_search(settings, file, whole_file)
-    } else {
-      prove file == whole_file
-    }
+    if file.size < whole_file.size { a_run_ends_the_search(settings, file, whole_file) }
   }
 }
 
@@ -61,7 +51,6 @@ proof fn a_group_ends_the_same(settings: ValidSettings, front: Window, whole: Wi
   }
 
   prove whole.is_tiny(settings, left_out) == front.is_tiny(settings, left_out)
-  prove whole.first_left_out(settings, 0) == left_out
   marks.later_bytes_dont_count(settings, front.bytes, whole.bytes, front.end_of(left_out - 1))
 }
 
@@ -79,7 +68,5 @@ proof fn a_run_ends_the_search(settings: ValidSettings, front: [u8], file: [u8])
   }
 
   limit = file_limit(settings, front, 0)
-  prove limit <= front.size - length
-  prove file_limit(settings, file, 0) == limit
   marks.later_bytes_dont_count(settings, front, file, limit)
 }

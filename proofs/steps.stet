@@ -14,11 +14,7 @@ proof fn a_gap_at_the_end_is_a_file(chunker: Chunker, stream: Stream) {
     chunker.passes_over(end - 1)
   }
 
-  if gaps.last() is some(last) {
-    gaps_fit(gaps, chunker.progress.offset, last.end())
-    prove chunker.has_true_gap(stream, last)
-    prove last.end() < end or chunker.owed_files().has(last)
-  }
+  if gaps.last() is some(last) { gaps_fit(gaps, chunker.progress.offset, last.end()) }
 }
 
 // Whether a chunker has the same view of the stream as `before`, from its own offset on.
@@ -171,8 +167,6 @@ proof fn knows_if_a_file_starts(before: Chunker, after: Chunker, stream: Stream)
 
   claim every at in from..to { not before.passes_over(at) }
   claim to == before.push_offset() or after.progress.is_file_start == stream.is_boundary(to)
-
-  prove every file in after.owed_files() { file.offset >= to }
 }
 
 proof fn passed_zeros_are_a_run(before: Chunker, after: Chunker, stream: Stream) {
