@@ -133,11 +133,11 @@ spec fn Chunker.ahead(self) -> [u8] { with_gaps(@pending(), @progress.offset, @g
 // The bytes that have been given, and aren't in any piece that has been returned.
 spec fn Chunker.owed(self) -> [u8] { repeated_byte(0, @progress.zero_count) + @ahead() }
 
-// The unchanged files among them.
-spec fn Chunker.owed_files(self) -> [Gap] { @gap_list().filter(gap => gap.kind is :unchanged) }
-
 // Where those begin in the stream.
 spec fn Chunker.owed_offset(self) -> Int { @progress.offset - @progress.zero_count }
+
+// The unchanged files among them.
+spec fn Chunker.owed_files(self) -> [Gap] { @gap_list().filter(gap => gap.kind is :unchanged) }
 
 // The most that a chunker holds back before it chooses a cut.
 spec fn Chunker.hold_limit(self) -> Int {
@@ -473,7 +473,8 @@ fn Chunker.leading_zeros(self) -> Size {
 }
 
 // Returns the unchanged file that comes next. Like any piece with the stream's last byte, it waits
-// for more of the stream, or for `finish`.
+// for more of the stream, or for `finish`. A hole's gap never gets here, since its run begins
+// first.
 fn Chunker.next_gap(edit self) -> Piece? {
   proved require @gaps.size > 0 and @gaps[0].offset == @progress.offset
 

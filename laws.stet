@@ -5,7 +5,9 @@
 // `has_piece` says what the piece at an offset is, from the whole stream and with no chunker. A
 // chunker *follows* a stream if all that it has been told is true of that stream. The laws show
 // that a new chunker follows any stream, that each call keeps it so, and that while it does, `next`
-// only returns that stream's pieces.
+// only returns that stream's pieces, or a whole file that was passed over. A stream doesn't say
+// which of its zeros were given as holes, or which of its files were passed over, so no cut depends
+// on that.
 
 part of chunker
 
@@ -76,6 +78,7 @@ spec fn is_in_any(files: [Gap], at: Int) -> Bool {
   files.any(file => file.offset <= at < file.end())
 }
 
+// Whether the byte at this offset is in an unchanged file that hasn't been returned yet.
 spec fn Chunker.passes_over(self, at: Int) -> Bool { is_in_any(@owed_files(), at) }
 
 spec fn Chunker.knows_boundary(self, at: Int) -> Bool {
@@ -229,6 +232,11 @@ pub fn next_follows(edit chunker: Chunker, stream: Stream) -> Piece? {
 
   claim if (old chunker).is_ready_for_push(stream) { chunker.is_ready_for_push(stream) }
 
+  // The zeros that stand in for an unchanged file never get into another piece.
+  claim if result is some(piece) and piece.kind is :data {
+    chunker.piece_bytes() == stream.bytes[piece.offset..piece.end()]
+  }
+
   proof sees_the_streams_window(chunker, stream)
   spec before = chunker
   next = chunker.next()
@@ -238,7 +246,48 @@ pub fn next_follows(edit chunker: Chunker, stream: Stream) -> Piece? {
   prove if next is some(piece) and piece.kind is :data { chunker.has_taken(before, next) }
   prove chunker.has_taken(before, next)
   proof a_step_follows(before, chunker, next, stream)
+  prove if next is some(piece) and piece.kind is :data {
+    chunker.piece_bytes() == stream.bytes[piece.offset..piece.end()]
+  } by {
+    knows_if_a_file_starts(before, chunker, stream)
+    prove chunker.piece_bytes() == before.ahead()[..chunker.piece_bytes().size]
+  }
+
   next
+}
+
+// Two backups of a stream may differ in their pushes, holes and unchanged files. From the same
+// place, they still return the same piece with the same bytes, unless one of them passes over a
+// file there.
+pub fn two_backups_agree(
+  edit one: Chunker,
+  edit other: Chunker,
+  stream: Stream,
+) -> (Piece, Piece)? {
+  proved require one.follows(stream) and other.follows(stream)
+  proved require one.progress.settings == other.progress.settings
+  proved require one.owed_offset() == other.owed_offset()
+  claim if result is some((a, b)) and a.kind is not :unchanged and b.kind is not :unchanged {
+    a == b and one.piece_bytes() == other.piece_bytes()
+  }
+
+  a = try next_follows(edit one, stream)
+  b = try next_follows(edit other, stream)
+  (a, b)
+}
+
+// So the checkpoint after an unchanged file is the one after its last piece, had it been pushed.
+pub proof fn a_place_has_only_one_checkpoint(one: Chunker, other: Chunker, stream: Stream) {
+  require one.follows(stream),
+    other.follows(stream),
+    one.progress.settings == other.progress.settings
+  require one.owed_offset() == other.owed_offset()
+  require one.progress.zero_count == 0,
+    other.progress.zero_count == 0,
+    one.owed_offset() < stream.bytes.size
+  claim one.checkpoint() == other.checkpoint()
+
+  prove one.progress == other.progress
 }
 
 // Once a chunker has enough bytes to choose a cut, more of the stream wouldn't change its choice.

@@ -77,6 +77,7 @@ spec fn Chunker.begins_with_a_run(self) -> Bool {
   @progress.zero_count > 0 or @first_cut() is :zero_run
 }
 
+// It has passed no unchanged file, and knows whether a file begins where it is now.
 spec fn Chunker.is_past_bytes_since(self, before: Chunker) -> Bool {
   (from, to) = (before.progress.offset, @progress.offset)
   @owed_files() == before.owed_files()
@@ -84,6 +85,7 @@ spec fn Chunker.is_past_bytes_since(self, before: Chunker) -> Bool {
       == if to == from { before.progress.is_file_start } else { before.pending_files().has(to) }
 }
 
+// All that it has passed is zeros, in one file.
 spec fn Chunker.is_past_zeros_since(self, before: Chunker) -> Bool {
   (from, to) = (before.progress.offset, @progress.offset)
   @is_past_bytes_since(before)
@@ -91,6 +93,7 @@ spec fn Chunker.is_past_zeros_since(self, before: Chunker) -> Bool {
     and every start in before.pending_files() { start >= to }
 }
 
+// After those zeros comes the end of the stream or of a file, or a byte that isn't zero.
 spec fn Chunker.has_ended_a_run_since(self, before: Chunker) -> Bool {
   (from, to) = (before.progress.offset, @progress.offset)
   @is_past_zeros_since(before)
@@ -100,6 +103,8 @@ spec fn Chunker.has_ended_a_run_since(self, before: Chunker) -> Bool {
       or any gap in before.gap_list() { gap.kind is :unchanged and gap.offset == to })
 }
 
+// After those zeros comes another. The last case is a hole that ends with its gap, which no real
+// one does.
 spec fn Chunker.is_in_a_run_since(self, before: Chunker) -> Bool {
   (from, to) = (before.progress.offset, @progress.offset)
   from < to
