@@ -15,6 +15,11 @@ and fingerprint, and then a checkpoint of 132 characters, which holds all that "
 says to keep. Given the same names, `dist/pieces --resume CHECKPOINT FILE...` prints the lines that
 came after that one. If it refuses to resume, it says why, prints no piece and exits with 1.
 
+The word `--unchanged` before a name marks that one file, as in `dist/pieces a --unchanged b c`. It
+isn't read, and its line is `unchanged OFFSET SIZE -` and a checkpoint. But it's read as usual if it's
+reported as tiny or empty, isn't a regular file, or is the one that the run resumes inside. The marks
+may differ when you resume. Where the system can say where a file's holes are, they aren't read either.
+
 ## Calling it
 
 ```c
@@ -55,6 +60,80 @@ int main(void) {
 Use a chunker on one thread at a time. Separate chunkers share nothing. Running out of memory aborts
 the process, unless the call is inside `chunker_TRY`, which chunker_rt.h describes.
 
+## A second backup
+
+Two calls give part of the stream without reading it, and can be mixed freely with pushes.
+
+- **`pass_over_file`** gives a whole file by its size. It comes back as one `unchanged` piece with no
+  bytes, which may be longer than the maximum, and you reuse the file's pieces from an earlier backup.
+  It ends any file that was being pushed, and the next byte begins a new one. No other piece changes.
+- **`push_hole`** gives the current file's next bytes as a count of zeros. The pieces are those that
+  pushing the zeros would give, so a short run comes back as data.
+
+Here the file from the example above hasn't changed, and there's a new one with a hole of 1 TiB.
+
+```c
+#include <stdio.h>
+#include "chunker.h"
+
+// What the first backup stored for its file, with offsets from the file's start.
+static const chunker_Piece earlier[] = {{chunker_Kind_data, 0, 5}, {chunker_Kind_zeros, 5, 99995}};
+
+static void record(chunker_Piece piece, int64_t base) {
+  const char *kind = piece.kind == chunker_Kind_data ? "data" : "zeros";
+  printf("%s %lld %lld\n", kind, (long long)(base + piece.offset), (long long)piece.size);
+}
+
+static void collect(chunker_Chunker *chunker) {
+  chunker_PieceOrNone next;
+  while ((next = chunker_Chunker_next(chunker)).is_some) {
+    if (next.value.kind == chunker_Kind_unchanged) {
+      for (int i = 0; i < 2; i++) record(earlier[i], next.value.offset);
+    } else {
+      record(next.value, 0);
+    }
+  }
+}
+
+int main(void) {
+  chunker_Settings settings = chunker_default_settings();  // The same as the first backup's.
+  chunker_ChunkerOrSettingsProblem made = chunker_Chunker_new(&settings);
+  if (made.kind != chunker_ChunkerOrSettingsProblem_ok) return 1;
+  chunker_Chunker *chunker = &made.ok;
+
+  chunker_Chunker_begin_file(chunker);
+  chunker_Bytes head = {(const uint8_t *)"head", 4};
+  if (chunker_Chunker_push(chunker, head).kind != chunker_NothingOrPushProblem_ok) return 1;
+  if (chunker_Chunker_push_hole(chunker, 1LL << 40).kind != chunker_NothingOrHoleProblem_ok) return 1;
+  collect(chunker);  // Prints "data 0 4".
+
+  // If this fails with chunker_PassOverProblem_tiny, a real client pushes the file instead.
+  if (chunker_Chunker_pass_over_file(chunker, 100000).kind != chunker_NothingOrPassOverProblem_ok) return 1;
+  collect(chunker);  // Prints "zeros 4 1099511627776".
+
+  chunker_Chunker_finish(chunker);
+  collect(chunker);  // Prints "data 1099511627780 5" and "zeros 1099511627785 99995".
+  chunker_drop_Chunker(chunker);
+}
+```
+
+The library sees only a size, so it can't check either of these, and nor does `pieces`:
+
+- **You have to know that the file is unchanged.** If it isn't, your backup has its old contents.
+- **You have to know that the earlier backup had the same settings and checkpoint version,** which is
+  a checkpoint's first byte. Otherwise it may have cut the file elsewhere, or grouped it with others.
+
+A call that's refused changes nothing, and gives the first of these reasons that applies.
+
+| Reason | Call | When |
+|-|-|-|
+| `finished` | Both | After `finish`. |
+| `negative` | `push_hole` | The count is below 0. A count of 0 is like an empty push. |
+| `no_bytes` | `pass_over_file` | The size is below 1. |
+| `tiny` | `pass_over_file` | The file is tiny, so it shares its piece. Push it. |
+| `too_long` | Both | The stream would pass 2^63 - 1 bytes. |
+| `inside_file` | `pass_over_file` | You resumed inside a file, and haven't yet given any more of it. |
+
 ## Resuming a backup
 
 Straight after `next` returns a piece, take three things. Save them together, with a check against
@@ -67,7 +146,8 @@ damage, once that piece and all before it are safely stored.
 
 Work out the last two from the piece's end and the number of bytes that you pushed from each file.
 They aren't where you're reading, which may be many files ahead. Until `finish`, no piece has the last
-byte that you pushed, so you always know by then whether a piece ended its file.
+byte that you pushed, so you always know by then whether a piece ended its file. Here the bytes of a
+hole or an unchanged file count as pushed.
 
 To resume, pass the 42 bytes to `chunker_Chunker_resume`. Push that file from that place to its present
 end, and then the rest of the list as usual. The offsets go on from those of the first run.
@@ -122,15 +202,22 @@ those. Its lists grow by doubling and don't shrink, so it may allocate up to twi
 at once. That's about 1 MB with those settings, however long the stream is, and 5 MB if every file
 is a single byte. Pushes are copied, so push a large file in blocks.
 
+However long it is, a hole costs at most what a push of `min_zero_run + 1` bytes does, and an
+unchanged file keeps no bytes. Each also takes up to 32 bytes until it's collected. Any number of them
+may wait, but with the defaults a long hole then keeps 16 KiB, so collect as you go. If you collect
+after each call, memory doesn't grow with the number of calls.
+
 ## What's proved
 
 These hold for all settings and streams. Those that compare a chunker with its whole stream, in
-laws.stet and savings.stet, cover streams of up to 256 TiB, and assume that the client pushes that
-stream and calls `begin_file` where its files begin.
+laws.stet and savings.stet, cover streams of up to 256 TiB, and assume that the client gives that
+stream, by any mix of pushes, holes and unchanged files, and calls `begin_file` where a file begins
+that isn't next to an unchanged one.
 
 **Your data** (chunker.stet, laws.stet, checkpoints.stet)
-- The pieces, in order, are exactly the bytes that were pushed, and after `finish` none is held back.
-  Until you call `next` again, `piece_bytes` gives the latest piece's bytes, even after a push.
+- The pieces, in order, are exactly the bytes that were pushed, the holes' zeros and the unchanged
+  files, and after `finish` none is held back. Until you call `next` again, `piece_bytes` gives the
+  latest piece's bytes, even after a push.
 - No piece is empty, and no data piece is longer than the maximum.
 - The pieces depend only on the settings, the bytes and where files begin, and not on the sizes of the
   pushes or on when the pieces are collected.
@@ -138,10 +225,19 @@ stream and calls `begin_file` where its files begin.
   uninterrupted run. A checkpoint with any one byte changed is refused, and so is anything that
   doesn't have this version's layout, valid settings and the right CRC.
 - A checkpoint that's taken straight after a piece resumes at that piece's end. Until `finish`, no
-  piece has the last byte that was pushed.
+  piece has the last byte that was given.
 - No call panics, given enough memory, and `next` always returns.
 
-**What you upload** (savings.stet)
+**What you don't read** (chunker.stet, laws.stet)
+- Whether zeros are given as a hole or as bytes never changes a piece.
+- An unchanged file comes back in its place, as one piece by itself. Every other piece is the one that
+  a backup that read everything has there, with the same bytes. That backup's pieces of the file are
+  the ones that it has in any other, by the second rule under "What you upload".
+- The checkpoint after an unchanged file is the one that would follow its last piece, if more of the
+  stream comes after it. At the stream's end that's only tested.
+- Each call is refused just when the table of reasons says, with that reason, and then changes nothing.
+
+**What you upload** (savings.stet), of the pieces that aren't `unchanged`
 - A tiny file is never split.
 - A file that isn't tiny shares no piece with another, and is cut the same way whatever is around it.
 - Each of its data pieces depends only on the `max_size + min_zero_run` bytes of the file from the
@@ -155,12 +251,14 @@ stream and calls `begin_file` where its files begin.
 
 **Where it cuts** (cuts.stet, marks.stet)
 - Each cut is the one that "Where it cuts" gives for the next `max_size + min_zero_run` bytes, which
-  are all that a chunker looks at. That includes the checksum and how often it gives marks and
+  are the most that a chunker looks at. That includes the checksum and how often it gives marks and
   fallbacks, but takes its table of 256 random numbers as given.
 
 **Memory** (chunker.stet)
-- If you collect the pieces after each push, a chunker keeps at most twice `max_size + min_zero_run`
-  bytes plus that push, and remembers only the files that begin in those or just after them.
+- If you collect the pieces after each call, a chunker keeps at most twice `max_size + min_zero_run`
+  bytes plus one push, and remembers at most one file's start for each of those, and two long holes or
+  unchanged files.
+- A hole counts as a push of at most `min_zero_run + 1` bytes, and an unchanged file keeps no bytes.
 
 ## What's only tested
 
@@ -175,8 +273,12 @@ stream and calls `begin_file` where its files begin.
   forged one is accepted even if no stream could lead to it.
 - What's allocated for the bytes that are kept, and that dropping a chunker frees it.
   [hosts/c/memory.c](hosts/c/memory.c) counts it in the built library, at real sizes.
+- That the time for a hole or an unchanged file doesn't depend on its length. The tests give lengths
+  of up to 2^63 - 1, and memory.c gives a million of 1 TiB each.
 - That awkward data isn't many times slower than random data. [hosts/c/speed.c](hosts/c/speed.c)
   times four kinds of it with 15 settings, none of the two kinds that work badly.
 - The C callers, which run on real files and on streams of 5 GiB. That includes finding the file and
   the place to resume at, which is the client's job. [hosts/c/test_changed_files.sh](hosts/c/test_changed_files.sh)
   resumes `pieces` from every line, after its files have grown, shrunk or gone.
+  [hosts/c/test_unchanged_files.sh](hosts/c/test_unchanged_files.sh) does so with other marks, and
+  [hosts/c/test_holes.sh](hosts/c/test_holes.sh) with sparse files, also where the system misreports them.

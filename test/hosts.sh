@@ -13,6 +13,14 @@ sh hosts/c/test_unchanged_files.sh dist/pieces
 compile misinformed_pieces
 sh hosts/c/test_holes.sh dist/pieces dist/misinformed_pieces
 
+# Each example in README.md prints what its comments say.
+for number in 1 2; do
+  awk -v wanted="$number" '/^```/ { is_wanted = $0 == "```c" && ++count == wanted; next } is_wanted' README.md >dist/example.c
+  cc -Wall -Wextra -Werror -iquote dist/c dist/example.c dist/c/libchunker.a -o dist/example
+  dist/example >dist/printed
+  sed -n 's|.*// Prints ||p' dist/example.c | grep -o '"[^"]*"' | tr -d '"' | cmp - dist/printed
+done
+
 compile large
 dist/large
 
