@@ -231,8 +231,8 @@ that isn't next to an unchanged one.
 **What you don't read** (chunker.stet, laws.stet)
 - Whether zeros are given as a hole or as bytes never changes a piece.
 - An unchanged file comes back in its place, as one piece by itself. Every other piece is the one that
-  a backup that read everything has there, with the same bytes. That backup's pieces of the file are
-  the ones that it has in any other, by the second rule under "What you upload".
+  a backup that read everything has there, with the same bytes. And the file would have been cut as
+  it was in the earlier backup, by the second rule under "What you upload".
 - The checkpoint after an unchanged file is the one that would follow its last piece, if more of the
   stream comes after it. At the stream's end that's only tested.
 - Each call is refused just when the table of reasons says, with that reason, and then changes nothing.
