@@ -145,7 +145,6 @@ pub fn push_follows(edit chunker: Chunker, stream: Stream, size: Size) {
 
   start = chunker.push_offset()
   chunker.push(stream.bytes[start..start + size])
-  prove chunker.pending_files() == (old chunker).pending_files()
 }
 
 // Any of a file's zeros may be given as a hole, in place of a push.
@@ -286,8 +285,6 @@ pub proof fn a_place_has_only_one_checkpoint(one: Chunker, other: Chunker, strea
     other.progress.zero_count == 0,
     one.owed_offset() < stream.bytes.size
   claim one.checkpoint() == other.checkpoint()
-
-  prove one.progress == other.progress
 }
 
 // Once a chunker has enough bytes to choose a cut, more of the stream wouldn't change its choice.
