@@ -1,14 +1,18 @@
 # Notes
 
 ## Open questions
-None.
+- **Should a client be able to force out a group of tiny files?** The ticket for `end_file` asks for
+  the pieces up to any file's end. But where a group ends can depend on the files after it, so ending
+  it at the call would break rules 3, 4 and 7, and the demo would never group anything. I kept the
+  rules: such a group waits, and until it comes the client can't report its files as safe. Forcing it
+  out would take a call that's allowed to move cuts.
 
 ## Rules that must always hold
 1. **I get my data back.** The pieces, in order, are exactly the bytes that I pushed, with the
    zeros of each hole, and each unchanged file in its place.
 2. **Every piece fits.** No data piece is larger than the maximum size, and no piece is empty.
 3. **How I read doesn't matter.** The same bytes and file starts give the same cuts, however I
-   split them into pushes and whenever I collect the pieces.
+   split them into pushes, whenever I collect the pieces, and whether or not I say that files end.
 4. **An interruption costs nothing.** Resuming from a checkpoint gives the same remaining cuts as a
    run that was never interrupted. If no file has changed, `pieces` prints exactly the remaining
    lines. A damaged checkpoint is refused.
@@ -28,6 +32,10 @@ None.
 12. **What I don't read costs me little.** The time and memory for a hole or an unchanged file have a
     bound that doesn't depend on its length. If I collect after each call, memory doesn't grow with
     the number of calls.
+13. **I don't pay for a call that I don't make.** If I never call `end_file`, I get the same pieces at
+    the same moments as before there was such a call, and as fast.
+14. **A file's last checkpoint leads to the next file.** The checkpoint after a piece that ends a file
+    resumes at the start of the next file, even if I hadn't begun that one yet.
 
 ## Other rules
 - A `min_size` below 64, and an `average_size` close to `min_size`, are accepted, with README.md's
@@ -57,8 +65,12 @@ None.
   tiny, or that comes after resuming inside a file and before any more of that file.
 - A call that could be refused for several reasons gives the first of: finished, a bad size or count,
   too long, inside a file. A size below 1 is a different reason from a tiny file.
-- An unchanged file's piece waits for the next byte, hole or unchanged file, or for `finish`, as any
-  piece with the stream's last byte does.
+- An unchanged file's piece waits for the next byte, hole or unchanged file, or for `end_file` or
+  `finish`, as any piece with the stream's last byte does. `begin_file` doesn't release such a piece.
+- After `end_file`, a group of tiny files waits only while what comes next could move its end, or while
+  it would have the last byte of a later file that isn't said to have ended.
+- `pieces` doesn't say that a file has ended if reading it failed. If its output can't be written, it
+  still goes through all the names before it says so.
 - `pieces` doesn't open a marked file that it passes over, so it needs no permission to read it. It
   follows a symbolic link. `--unchanged` twice in a row is a usage error, since the first has no name.
 - The checksum has no secret key, so the sizes of the pieces can reveal that a known file is in a
