@@ -4,7 +4,7 @@
 
 part proofs/short_windows
 
-import ./marks { Search, first_mark, is_mark, last_fallback }
+import ./marks { Bookmark, Search, first_mark, is_mark, last_fallback }
 import ./settings { ValidSettings }
 import ./zeros
 
@@ -118,16 +118,35 @@ pub fn first_cut(settings: ValidSettings, window: Window) -> Cut {
   cut_file(settings, file)
 }
 
-// Returns the size of a piece that begins with a tiny file. Tiny files are never split, so a mark
-// or a fallback counts as being at the end of the file that it's in.
+// Returns the size of a piece that begins with a tiny file.
 fn group_size(settings: ValidSettings, window: Window) -> Size {
   proved require window.is_valid() and window.file_end(0) < settings.tiny_file_size
   claim 1 <= result <= min(window.bytes.size, settings.max_size)
   claim window.rounds_up(window.group_place(settings), result)
   claim window.begins_with_group(settings, result)
 
-  var search = Search.new(settings, window.bytes), size: Size = 0, fallback: Size? = none
-  for index in 0..=window.file_starts.size {
+  var group = Group.new()
+  group.grow(settings, window, window.file_starts.size + 1) else window.bytes.size
+}
+
+// The tiny files at the front of a window that have been searched, and don't end their piece.
+pub type Group {
+  file_count: Size = 0,
+  size: Size = 0,
+  // The end of the last of them that has a fallback.
+  fallback: Size? = none,
+  bookmark: Bookmark,
+}
+
+pub fn Group.new() -> Group { Group { bookmark: Bookmark.new() } }
+
+// Takes in the window's files until it has `file_count` of them. If one of them decides where the
+// piece ends, it returns the piece's size instead. Tiny files are never split, so a mark or a
+// fallback counts as being at the end of the file that it's in.
+fn Group.grow(edit self, settings: ValidSettings, window: Window, file_count: Size) -> Size? {
+  var search = Search.resume(settings, window.bytes, @size, @bookmark)
+  var size = @size, fallback = @fallback
+  for index in @file_count..file_count {
     invariant size == window.end_of(index - 1) and index <= window.first_left_out(settings, 0)
     invariant size <= search.position <= max(size, settings.min_size - 1)
     invariant every place in 1..search.position + 1 { not is_mark(settings, window.bytes, place) }
@@ -141,7 +160,7 @@ fn group_size(settings: ValidSettings, window: Window) -> Size {
     prove search.fallback == last_fallback(settings, window.bytes, size)
     prove index == 0 or window.rounds_up(size, size)
 
-    if end - size >= settings.tiny_file_size { break }
+    if end - size >= settings.tiny_file_size { return size }
     if end > settings.max_size { return fallback else size }
     prove every place in size + 1..end + 1 { window.rounds_up(place, end) }
     if search.find_mark(end) is not none { return end }
@@ -149,7 +168,8 @@ fn group_size(settings: ValidSettings, window: Window) -> Size {
     size = end
   }
 
-  size
+  self = Group { file_count, size, fallback, bookmark: search.bookmark() }
+  none
 }
 
 // Whether a piece of a file can't go past `place`, because the file ends or a long run begins.

@@ -113,6 +113,29 @@ pub fn Search.new(settings: ValidSettings, bytes: [u8]) -> Search {
   }
 }
 
+// What a search knows of the bytes that it has passed. It borrows none of them, so it can be kept
+// while more are pushed.
+pub type Bookmark { checksum: u64 = 0, fallback: Size? = none }
+
+pub fn Bookmark.new() -> Bookmark { Bookmark {} }
+
+pub fn Search.bookmark(self) -> Bookmark { Bookmark { checksum: @checksum, fallback: @fallback } }
+
+// Takes up a search that had got as far as `place`.
+pub fn Search.resume(
+  settings: ValidSettings,
+  bytes: [u8],
+  place: Size,
+  bookmark: Bookmark,
+) -> Search {
+  Search {
+    ..Search.new(settings, bytes),
+    position: max(first_position(settings), place),
+    checksum: bookmark.checksum,
+    fallback: bookmark.fallback,
+  }
+}
+
 // Goes on to `end`, or to the next mark, which it returns. So a caller can search in stages.
 pub fn Search.find_mark(edit self, end: Size) -> Size? {
   proved require end <= @bytes.size

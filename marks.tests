@@ -42,6 +42,19 @@ test "a search in stages finds what a single one does" (seed: u16, stage_size: u
   expect staged.fallback == whole.fallback
 }
 
+test "a search that's taken up with more bytes finds what a single one does" (
+  seed: u16,
+  place: u8,
+) {
+  bytes = noise(seed, 500)
+  var whole = Search.new(sizes, bytes), front = Search.new(sizes, bytes[..place])
+  if front.find_mark(place) is not none { return }
+
+  var rest = Search.resume(sizes, bytes, place, front.bookmark())
+  expect rest.find_mark(bytes.size) == whole.find_mark(bytes.size)
+  expect rest.fallback == whole.fallback
+}
+
 test "a run of zeros has neither a mark nor a fallback" {
   zeros = List.filled(1000, u8(0))
   var search = Search.new(sizes, zeros)
