@@ -2,14 +2,15 @@
 //
 // Call `begin_file` before each file, push its bytes, and after each push call `next` until it
 // returns none. At the end of the stream, call `finish`, and collect the last pieces in the same
-// way. What you already know needn't be read: see `push_hole` and `pass_over_file`.
+// way. What you already know needn't be read: see `push_hole` and `pass_over_file`. To get a
+// file's last pieces without waiting for the next file, see `end_file`.
 
 part laws, savings, accepted, proofs/gaps, proofs/steps, proofs/windows
 
 must not panic
 
 import ./checkpoints { CheckpointProblem, Offset, Progress, checkpoint_size }
-import ./cuts { Window }
+import ./cuts { Cut, Group, Window }
 import ./settings { Settings, ValidSettings }
 import ./zeros
 
@@ -77,6 +78,10 @@ pub type Chunker {
   // The gaps among the pending bytes, in order, and their total size.
   gaps: Deque<Gap> = Deque(),
   gap_total: Offset = 0,
+  // Where the latest file that `end_file` was called for ends.
+  ended_offset: Offset = 0,
+  // The tiny files that are waiting at the front of the pending bytes, as far as they're searched.
+  group: Group = Group.new(),
   is_finished: Bool = false,
 }
   claim @piece_start <= @pending_start <= @buffer.size and @passed_files <= @file_starts.size
@@ -193,6 +198,16 @@ export fn Chunker.begin_file(edit self) {
   if @pending().is_empty() or @file_starts.last() == @push_offset() { return }
   if @gaps.last() is some(gap) and gap.offset + gap.size == @push_offset() { return }
   @file_starts.push(@push_offset())
+}
+
+// Says that the current file has ended, so that `next` returns the pieces up to its end without
+// waiting for more of the stream. It never moves a cut, so a tiny file's group still waits if later
+// files could change where it ends. The next byte begins a new file. It does nothing if it's
+// repeated, after `finish`, or before any byte has been given to a new or resumed stream.
+export fn Chunker.end_file(edit self) {
+  if @is_finished or @push_offset() == @progress.offset { return }
+  @begin_file()
+  @ended_offset = @push_offset()
 }
 
 // Adds bytes to the stream. They're copied, so the caller can reuse its buffer at once. A push that
@@ -330,8 +345,10 @@ export fn Chunker.next(edit self) -> Piece? {
     piece.size >= 1 and (piece.kind is not :data or piece.size <= @progress.settings.max_size)
   }
 
-  // A client can tell whether a piece ended a file, since it has already read past the piece.
-  claim if result is some(piece) and not @is_finished { piece.offset + piece.size < @push_offset() }
+  // A client can tell whether a piece ended a file, since it has read past the piece or said so.
+  claim if result is some(piece) and not @is_finished {
+    piece.end() < @push_offset() or piece.end() == @ended_offset
+  }
 
   // Nothing is held back after `finish`, and before it, less than a window is.
   claim if result is none and @is_finished { @owed() == [] }
@@ -351,9 +368,14 @@ export fn Chunker.next(edit self) -> Piece? {
   }
 
   prove @gaps.is_empty() or @before_gap().size > 0
-  if @pending().size < needed { return none }
+  cut = if @pending().size >= needed {
+    cuts.first_cut(@progress.settings, @window())
+  } else {
+    if @ended_offset <= @progress.offset { return none }
+    try @early_cut()
+  }
 
-  :data(size) = cuts.first_cut(@progress.settings, @window()) else return @next_zeros()
+  :data(size) = cut else return @next_zeros()
   @advance(size)
   Piece { kind: :data, offset: @progress.offset - size, size }
 }
@@ -425,13 +447,24 @@ fn Chunker.window(self) -> Window {
   }
 }
 
+// Whether the client has said that the last byte given was the last of its file.
+fn Chunker.has_file_ended(self) -> Bool { @is_finished or @ended_offset == @push_offset() }
+
+// Chooses a cut with less than a window, since a file in it has ended.
+fn Chunker.early_cut(edit self) -> Cut? {
+  var group = @group
+  cut = cuts.early_cut(@progress.settings, @window(), @has_file_ended(), edit group)
+  @group = group
+  cut
+}
+
 // Counts the zeros of a long run in place of keeping them, and returns the run once it has ended.
 fn Chunker.next_zeros(edit self) -> Piece? {
   claim result is none or @has_ended_a_run_since(old self)
   claim result is not none or @progress == old @progress or @is_in_a_run_since(old self)
 
   count = @pass_holes()
-  has_ended = @progress.offset + count < @push_offset() or @is_finished
+  has_ended = @progress.offset + count < @push_offset() or @has_file_ended()
 
   // Until then one zero stays pending, so that `begin_file` can still end the run after it.
   counted = if has_ended { count } else { max(count - 1, 0) }
@@ -473,13 +506,13 @@ fn Chunker.leading_zeros(self) -> Size {
 }
 
 // Returns the unchanged file that comes next. Like any piece with the stream's last byte, it waits
-// for more of the stream, or for `finish`. A hole's gap never gets here, since its run begins
-// first.
+// for more of the stream, `end_file` or `finish`. A hole's gap never gets here, since its run
+// begins first.
 fn Chunker.next_gap(edit self) -> Piece? {
   proved require @gaps.size > 0 and @gaps[0].offset == @progress.offset
 
   gap = @gaps[0]
-  if gap.offset + gap.size == @push_offset() and not @is_finished { return none }
+  if gap.offset + gap.size == @push_offset() and not @has_file_ended() { return none }
   @pass_gap()
   gap
 }
@@ -495,6 +528,7 @@ fn Chunker.pass_gap(edit self) {
   @gap_total -= gap.size
   @progress.offset += gap.size
   @progress.is_file_start = gap.kind is :unchanged
+  @group = Group.new()
 }
 
 // Moves past some of the pending bytes.
@@ -511,4 +545,5 @@ fn Chunker.advance(edit self, size: Size) {
   @progress.offset = offset
   @pending_start += size
   @passed_files += file_count
+  @group = Group.new()
 }

@@ -118,6 +118,30 @@ pub fn first_cut(settings: ValidSettings, window: Window) -> Cut {
   cut_file(settings, file)
 }
 
+// Chooses the first piece of a short window whose first file has ended, or returns none if what
+// comes next could still move the cut. That's only so for a group of tiny files. `group` keeps what
+// has been searched, for the next call with more of the same window.
+pub fn early_cut(
+  settings: ValidSettings,
+  window: Window,
+  has_last_file_ended: Bool,
+  edit group: Group,
+) -> Cut? {
+  if not window.is_file_start or window.file_end(0) >= settings.tiny_file_size {
+    return first_cut(settings, window)
+  }
+
+  whole_files = window.file_starts.size + if has_last_file_ended { 1 } else { 0 }
+  if group.grow(settings, window, whole_files) is some(size) { return :data(size) }
+
+  // The next file hasn't ended, and may not have begun. If it can't fit, whether it's tiny only
+  // matters to a group that would go back to an earlier fallback.
+  is_next_large = window.bytes.size - group.size >= settings.tiny_file_size
+  is_full = max(window.bytes.size, group.size + 1) > settings.max_size
+  has_earlier_fallback = group.fallback is some(end) and end < group.size
+  if is_next_large or is_full and not has_earlier_fallback { :data(group.size) } else { none }
+}
+
 // Returns the size of a piece that begins with a tiny file.
 fn group_size(settings: ValidSettings, window: Window) -> Size {
   proved require window.is_valid() and window.file_end(0) < settings.tiny_file_size

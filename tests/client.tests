@@ -173,12 +173,16 @@ pub fn cut_sparsely(settings: Settings, stream: Stream, edit rng: random.Rng) ->
   pieces
 }
 
-// Finishes the stream, and returns the pieces that are left.
-pub fn last_pieces(edit chunker: Chunker) -> List<Piece> {
+pub fn ready_pieces(edit chunker: Chunker) -> List<Piece> {
   var pieces = List<Piece>()
-  chunker.finish()
   while chunker.next() is some(piece) { pieces.push(piece) }
   pieces
+}
+
+// Finishes the stream, and returns the pieces that are left.
+pub fn last_pieces(edit chunker: Chunker) -> List<Piece> {
+  chunker.finish()
+  ready_pieces(edit chunker)
 }
 
 pub fn piece_of(kind: Kind, offset: Int, size: Int) -> Piece { Piece { kind, offset, size } }

@@ -63,6 +63,28 @@ pub fn pieces(settings: Settings, stream: Stream) -> List<Piece> {
   found
 }
 
+// Returns the pieces that are due once a file has been said to end at `ended`, if `given` is the
+// stream so far. They're those that begin before that, and that are the same whatever comes next.
+pub fn due_pieces(settings: Settings, given: Stream, ended: Int) -> List<Piece> {
+  size = given.bytes.size
+  var due = pieces(settings, given).filter(piece => {
+    piece.offset < ended and (piece.offset + piece.size < size or ended == size)
+  })
+
+  // Next may come a tiny file, a large one, or more of a file that hasn't ended.
+  for count in [1, Int(settings.tiny_file_size)] {
+    for is_new_file in [true, ended == size] {
+      var longer = copy given
+      if is_new_file { longer.file_starts.push(size) }
+      longer.bytes.grow_by(count, 1)
+      others = pieces(settings, longer)
+      due.retain(piece => others.has(piece))
+    }
+  }
+
+  due
+}
+
 fn group_end(settings: Settings, stream: Stream, start: Int) -> Int {
   var limit = start
   while stream.is_in_tiny_file(settings, limit)

@@ -18,6 +18,7 @@ test "a backup that's interrupted again and again has the same cuts" (seed: Int)
     any_stream(edit rng, settings)
   }
 
+  says_files_end = each(false, true)
   var chunker = Chunker.new(settings), pieces = List<Piece>()
   var saved = chunker.checkpoint(), saved_count = 0, interruptions = 0
   var is_finished = false
@@ -36,6 +37,7 @@ test "a backup that's interrupted again and again has the same cuts" (seed: Int)
         push(edit chunker, stream, rng.between(0, settings.max_size))
       }
 
+      if says_files_end and stream.file_starts.has(chunker.push_offset()) { chunker.end_file() }
       is_finished = chunker.push_offset() == stream.bytes.size
       if is_finished { chunker.finish() }
     }
