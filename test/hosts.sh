@@ -9,6 +9,7 @@ compile pieces
 sh hosts/c/test_pieces.sh dist/pieces
 sh hosts/c/test_changed_files.sh dist/pieces
 sh hosts/c/test_unchanged_files.sh dist/pieces
+sh hosts/c/test_ended_files.sh dist/pieces
 
 compile misinformed_pieces
 sh hosts/c/test_holes.sh dist/pieces dist/misinformed_pieces

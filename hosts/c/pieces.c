@@ -6,7 +6,8 @@
 // checkpoint and the same list of names, this prints the lines that came after it, whatever has
 // happened since to the files that it had finished. A file that's marked `--unchanged` is one
 // line, and isn't read, unless it's tiny, isn't a regular file or is the one that's resumed inside.
-// Nor are the holes of any file, if the system can say where they are.
+// Nor are the holes of any file, if the system can say where they are. A file's lines are written
+// out before the next name is touched, unless it's tiny and its group may still grow.
 #define _GNU_SOURCE  // For SEEK_HOLE and SEEK_DATA.
 #define _FILE_OFFSET_BITS 64
 #include <errno.h>
@@ -87,7 +88,7 @@ static void print_checkpoint(const Backup *backup) {
 }
 
 // Moves the place past a piece. If that ends a file, it stops at the next name, even an empty file's.
-// A piece never has the last byte that was pushed until `finish`, so such a file's size is known.
+// A piece never has the last byte that was pushed until `end_file`, so such a file's size is known.
 static void pass_piece(Backup *backup, chunker_Piece piece) {
   Place *place = &backup->place;
   place->bytes += piece.size;
@@ -230,6 +231,13 @@ static bool pass_over_file(Backup *backup, File *file) {
   return true;
 }
 
+// Writes out a file's last lines, since the next file may block or be missing.
+static void end_file(Backup *backup) {
+  chunker_Chunker_end_file(&backup->chunker);
+  print_ready_pieces(backup);
+  fflush(stdout);  // An error stays set, and `main` reports it.
+}
+
 static void start(Backup *backup) {
   chunker_Settings settings = chunker_default_settings();
   chunker_ChunkerOrSettingsProblem made = chunker_Chunker_new(&settings);
@@ -293,8 +301,9 @@ int main(int argc, char **argv) {
   // The files before the place are finished, and aren't even opened.
   for (Place from = backup.place; from.file < backup.file_count; from = (Place){from.file + 1, 0}) {
     File *file = &backup.files[from.file];
-    if (file->is_unchanged && from.bytes == 0 && pass_over_file(&backup, file)) continue;
-    push_file(&backup, from);
+    bool is_passed_over = file->is_unchanged && from.bytes == 0 && pass_over_file(&backup, file);
+    if (!is_passed_over) push_file(&backup, from);
+    end_file(&backup);
   }
 
   chunker_Chunker_finish(&backup.chunker);
