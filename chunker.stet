@@ -78,11 +78,11 @@ pub type Chunker {
   // The gaps among the pending bytes, in order, and their total size.
   gaps: Deque<Gap> = Deque(),
   gap_total: Offset = 0,
+  is_finished: Bool = false,
   // Where the latest file that `end_file` was called for ends.
   ended_offset: Offset = 0,
   // The tiny files that are waiting at the front of the pending bytes, as far as they're searched.
   group: Group = Group.new(),
-  is_finished: Bool = false,
 }
   claim @piece_start <= @pending_start <= @buffer.size and @passed_files <= @file_starts.size
   claim @progress.offset + @buffer.size - @pending_start + @gap_total <= Int.max_value()

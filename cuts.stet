@@ -167,7 +167,14 @@ pub fn Group.new() -> Group { Group { bookmark: Bookmark.new() } }
 // Takes in the window's files until it has `file_count` of them. If one of them decides where the
 // piece ends, it returns the piece's size instead. Tiny files are never split, so a mark or a
 // fallback counts as being at the end of the file that it's in.
-fn Group.grow(edit self, settings: ValidSettings, window: Window, file_count: Size) -> Size? {
+//
+// Without `inline`, the build reports less optimized code for `next`, and small pushes are slower.
+inline fn Group.grow(
+  edit self,
+  settings: ValidSettings,
+  window: Window,
+  file_count: Size,
+) -> Size? {
   var search = Search.resume(settings, window.bytes, @size, @bookmark)
   var size = @size, fallback = @fallback
   for index in @file_count..file_count {

@@ -12,6 +12,9 @@ typedef union { size_t size; max_align_t alignment; } Header;
 
 static size_t held, most_held;
 
+// Everything is run both with and without calls of `end_file`.
+static bool says_files_end;
+
 static void expect(bool is_true, const char *what) {
   if (is_true) return;
   fprintf(stderr, "FAILED: %s\n", what);
@@ -56,6 +59,7 @@ static void run(Backup backup) {
     if (offset % backup.file_size == 0) chunker_Chunker_begin_file(chunker);
     chunker_Bytes bytes = {backup.bytes + offset % LARGEST_PUSH, backup.push_size};
     expect(chunker_Chunker_push(chunker, bytes).kind == chunker_NothingOrPushProblem_ok, "a push is accepted");
+    if (says_files_end && (offset + backup.push_size) % backup.file_size == 0) chunker_Chunker_end_file(chunker);
     while (chunker_Chunker_next(chunker).is_some) {}
   }
 
@@ -72,6 +76,14 @@ static void run(Backup backup) {
   expect(held == 0, "dropping the chunker frees all of it");
 }
 
+// Returns the total size of the pieces that were ready.
+static int64_t collect(chunker_Chunker *chunker) {
+  int64_t size = 0;
+  chunker_PieceOrNone next;
+  while ((next = chunker_Chunker_next(chunker)).is_some) size += next.value.size;
+  return size;
+}
+
 // Gives `count` holes or unchanged files of one length, with a byte after every other one if asked.
 // Returns the most memory that was held.
 static size_t run_unread(bool is_hole, int64_t length, int count, bool has_bytes, bool is_collecting) {
@@ -81,6 +93,7 @@ static size_t run_unread(bool is_hole, int64_t length, int count, bool has_bytes
   expect(made.kind == chunker_ChunkerOrSettingsProblem_ok, "the settings are accepted");
   chunker_Chunker *chunker = &made.ok;
 
+  int64_t covered = 0;
   for (int i = 0; i < count; i++) {
     if (i % 3 == 0) chunker_Chunker_begin_file(chunker);
     if (is_hole) {
@@ -88,17 +101,16 @@ static size_t run_unread(bool is_hole, int64_t length, int count, bool has_bytes
     } else {
       expect(chunker_Chunker_pass_over_file(chunker, length).kind == chunker_NothingOrPassOverProblem_ok, "a file is accepted");
     }
-    while (is_collecting && chunker_Chunker_next(chunker).is_some) {}
+    if (says_files_end) chunker_Chunker_end_file(chunker);
+    if (is_collecting) covered += collect(chunker);
     if (!has_bytes || i % 2 == 0) continue;
     chunker_Bytes byte = {(const uint8_t *)"x", 1};
     expect(chunker_Chunker_push(chunker, byte).kind == chunker_NothingOrPushProblem_ok, "a push is accepted");
-    while (is_collecting && chunker_Chunker_next(chunker).is_some) {}
+    if (is_collecting) covered += collect(chunker);
   }
 
   chunker_Chunker_finish(chunker);
-  int64_t covered = 0;
-  chunker_PieceOrNone next;
-  while ((next = chunker_Chunker_next(chunker)).is_some) covered = next.value.offset + next.value.size;
+  covered += collect(chunker);
   expect(covered == length * count + (has_bytes ? count / 2 : 0), "the pieces cover the stream");
   chunker_drop_Chunker(chunker);
   expect(held == 0, "dropping the chunker frees all of it");
@@ -143,9 +155,12 @@ int main(void) {
     {"8 MiB pieces", noise, 256 * MIB, 128 * KIB, SIZE_MAX, large},
   };
 
-  for (size_t i = 0; i < sizeof backups / sizeof *backups; i++) run(backups[i]);
+  for (int round = 0; round < 2; round++) {
+    says_files_end = round == 1;
+    for (size_t i = 0; i < sizeof backups / sizeof *backups; i++) run(backups[i]);
 
-  for (int is_hole = 0; is_hole < 2; is_hole++) {
-    for (int has_bytes = 0; has_bytes < 2; has_bytes++) check_unread(is_hole, has_bytes);
+    for (int is_hole = 0; is_hole < 2; is_hole++) {
+      for (int has_bytes = 0; has_bytes < 2; has_bytes++) check_unread(is_hole, has_bytes);
+    }
   }
 }

@@ -74,6 +74,29 @@ static void repeat_a_mark(chunker_Settings settings) {
   for (size_t at = 64; at < STREAM_SIZE; at++) stream[at] = stream[at - 64];
 }
 
+// Returns the processor's time to cut files of one size, saying where each begins or where it ends.
+static double time_for_files(size_t file_size, bool says_files_end) {
+  chunker_Settings settings = chunker_default_settings();
+  double best = 0;
+  for (int i = 0; i < 3; i++) {
+    clock_t start = clock();
+    chunker_ChunkerOrSettingsProblem made = chunker_Chunker_new(&settings);
+    expect(made.kind == chunker_ChunkerOrSettingsProblem_ok, "the settings are accepted");
+    for (size_t at = 0; at + file_size <= 4 * MIB; at += file_size) {
+      if (!says_files_end) chunker_Chunker_begin_file(&made.ok);
+      chunker_Bytes bytes = {stream + at, file_size};
+      expect(chunker_Chunker_push(&made.ok, bytes).kind == chunker_NothingOrPushProblem_ok, "a push is accepted");
+      if (says_files_end) chunker_Chunker_end_file(&made.ok);
+      while (chunker_Chunker_next(&made.ok).is_some) {}
+    }
+
+    chunker_drop_Chunker(&made.ok);
+    double time = (double)(clock() - start);
+    if (i == 0 || time < best) best = time;
+  }
+  return best;
+}
+
 static double usual_time;
 static bool is_any_slow;
 
@@ -87,6 +110,13 @@ static void check(const char *name, chunker_Settings settings) {
 int main(void) {
   alternate(1, 0);
   usual_time = time_per_byte(chunker_default_settings());
+
+  // A group that's waiting mustn't be searched again for each of its files.
+  for (size_t file_size = 1000; file_size >= 1; file_size /= 10) {
+    double ratio = time_for_files(file_size, true) / time_for_files(file_size, false);
+    printf("ending files of %4zu bytes: %4.1f times as long\n", file_size, ratio);
+    expect(ratio <= SLOWEST, "saying that tiny files end isn't many times slower");
+  }
 
   // min_size, average_size and max_size.
   static const uint32_t sizes[][3] = {
