@@ -108,6 +108,22 @@ pub type Chunker {
       start < gap.offset or start > gap.end() or start == gap.offset and gap.kind is :unchanged
     }
   }
+  // A file's end is remembered until it's passed.
+  claim @ended_offset <= @progress.offset
+    or @file_starts[@passed_files..].has(@ended_offset)
+    or any gap in @gaps.into_list() { gap.end() == @ended_offset }
+  // The group is true of the pending bytes, and has only files that have ended.
+  claim @group.size <= @buffer.size - @pending_start
+    and @group.file_count <= @file_starts.size - @passed_files
+  claim @group.is_of(
+    @progress.settings,
+    @progress.offset,
+    @buffer[@pending_start..][..@group.size],
+    @file_starts[@passed_files..][..@group.file_count],
+  )
+  claim @group.size == 0
+    or @group.size < @buffer.size - @pending_start
+    or @progress.offset + @group.size <= @ended_offset
 
 spec fn Piece.end(self) -> Int { @offset + @size }
 
@@ -205,8 +221,27 @@ export fn Chunker.begin_file(edit self) {
 // files could change where it ends. The next byte begins a new file. It does nothing if it's
 // repeated, after `finish`, or before any byte has been given to a new or resumed stream.
 export fn Chunker.end_file(edit self) {
+  spec end = old @push_offset()
+
+  claim identical(self, Chunker {
+    ..old self,
+    file_starts: @file_starts,
+    ended_offset: @ended_offset,
+  })
+
+  claim @file_starts == old @file_starts or @file_starts == old @file_starts + [end]
+  claim if old @is_finished or end == @progress.offset {
+    identical(self, old self)
+  } else {
+    @ended_offset == end
+  }
+
   if @is_finished or @push_offset() == @progress.offset { return }
   @begin_file()
+  prove if @pending().is_empty() and @gap_list().last() is some(gap) { gap.end() == end } by {
+    gaps_fit(@gap_list(), @progress.offset, @gap_list()[@gaps.size - 1].end())
+  }
+
   @ended_offset = @push_offset()
 }
 
@@ -452,8 +487,16 @@ fn Chunker.has_file_ended(self) -> Bool { @is_finished or @ended_offset == @push
 
 // Chooses a cut with less than a window, since a file in it has ended.
 fn Chunker.early_cut(edit self) -> Cut? {
+  proved require @progress.offset < @ended_offset and not @is_finished
+  proved require @gaps.size == 0 and @pending().size < @hold_limit()
+  claim result == (old self).first_cut()
+  claim if result is some(:data(size)) { size < @pending().size or @has_file_ended() }
+  claim identical(self, Chunker { ..old self, group: @group })
+
+  proof sees_its_group(self, @group)
   var group = @group
   cut = cuts.early_cut(@progress.settings, @window(), @has_file_ended(), edit group)
+  proof sees_its_group(self, group)
   @group = group
   cut
 }

@@ -91,6 +91,22 @@ pub spec fn Window.begins_with_group(self, settings: ValidSettings, size: Int) -
   }
 }
 
+// Whether the first `count` files are tiny, fit within the maximum and have no mark.
+pub spec fn Window.group_goes_on(self, settings: ValidSettings, count: Int) -> Bool {
+  count <= @first_left_out(settings, 0) and first_mark(settings, @bytes, @end_of(count - 1)) is none
+}
+
+// Whether the window begins with a group whose end depends on what comes next, if just `count` of
+// its files are known to have ended.
+pub spec fn Window.has_open_group(self, settings: ValidSettings, count: Int) -> Bool {
+  size = @end_of(count - 1)
+  @is_file_start
+    and @group_goes_on(settings, count)
+    and @bytes.size - size < settings.tiny_file_size
+    and (max(@bytes.size, size + 1) <= settings.max_size
+      or last_fallback(settings, @bytes, size) is some(place) and place <= @end_of(count - 2))
+}
+
 // Chooses the window's first piece.
 pub fn first_cut(settings: ValidSettings, window: Window) -> Cut {
   proved require window.is_valid()
@@ -127,6 +143,16 @@ pub fn early_cut(
   has_last_file_ended: Bool,
   edit group: Group,
 ) -> Cut? {
+  spec count = window.file_starts.size + if has_last_file_ended { 1 } else { 0 }
+
+  proved require window.is_valid() and count >= 1
+  proved require group.file_count <= count and group.is_front_of(settings, window)
+
+  claim (result is none) == window.has_open_group(settings, count)
+  claim if result is some(cut) { cut == first_cut(settings, window) }
+  claim if result is some(:data(piece_size)) { piece_size <= window.end_of(count - 1) }
+  claim group.file_count <= count and group.is_front_of(settings, window)
+
   if not window.is_file_start or window.file_end(0) >= settings.tiny_file_size {
     return first_cut(settings, window)
   }
@@ -155,11 +181,48 @@ fn group_size(settings: ValidSettings, window: Window) -> Size {
 
 // The tiny files at the front of a window that have been searched, and don't end their piece.
 pub type Group {
-  file_count: Size = 0,
-  size: Size = 0,
+  pub readonly file_count: Size = 0,
+  pub readonly size: Size = 0,
   // The end of the last of them that has a fallback.
   fallback: Size? = none,
   bookmark: Bookmark,
+}
+
+// Whether this is the group that's made of these bytes, which begin at `offset`, and of the files
+// that end at these offsets.
+pub spec fn Group.is_of(
+  self,
+  settings: ValidSettings,
+  offset: Int,
+  bytes: [u8],
+  ends: [Int],
+) -> Bool {
+  @size <= settings.max_size
+    and offset + @size == (ends.last() else offset)
+    and (every i in 0..ends.size {
+      ends[i] - (if i == 0 { offset } else { ends[i - 1] }) < settings.tiny_file_size
+    })
+    and @bookmark.is_at(settings, bytes, @size)
+    and if @bookmark.fallback is some(place) {
+      @fallback is some(end) and any i in 0..ends.size {
+        (if i == 0 { offset } else { ends[i - 1] }) < offset + place <= ends[i]
+          and ends[i] == offset + end
+      }
+    } else {
+      @fallback is none
+    }
+}
+
+// The same, for a group at the front of a window.
+pub spec fn Group.is_front_of(self, settings: ValidSettings, window: Window) -> Bool {
+  @file_count <= window.first_left_out(settings, 0)
+    and @size == window.end_of(@file_count - 1)
+    and @bookmark.is_at(settings, window.bytes, @size)
+    and if @bookmark.fallback is some(place) {
+      @fallback is some(end) and window.rounds_up(place, end)
+    } else {
+      @fallback is none
+    }
 }
 
 pub fn Group.new() -> Group { Group { bookmark: Bookmark.new() } }
@@ -175,11 +238,26 @@ inline fn Group.grow(
   window: Window,
   file_count: Size,
 ) -> Size? {
+  proved require window.is_valid() and window.is_tiny(settings, 0)
+  proved require @file_count <= file_count <= window.file_starts.size + 1
+  proved require @is_front_of(settings, window)
+  claim (result is none) == window.group_goes_on(settings, file_count)
+  claim if result is some(piece_size) {
+    1 <= piece_size <= min(window.bytes.size, settings.max_size)
+      and window.rounds_up(window.group_place(settings), piece_size)
+      and window.begins_with_group(settings, piece_size)
+      and piece_size <= window.end_of(file_count - 1)
+      and identical(self, old self)
+  } else {
+    @file_count == file_count and @is_front_of(settings, window)
+  }
+
   var search = Search.resume(settings, window.bytes, @size, @bookmark)
   var size = @size, fallback = @fallback
+  spec resumed_at = search.position
   for index in @file_count..file_count {
     invariant size == window.end_of(index - 1) and index <= window.first_left_out(settings, 0)
-    invariant size <= search.position <= max(size, settings.min_size - 1)
+    invariant @size <= size and search.position == max(size, resumed_at)
     invariant every place in 1..search.position + 1 { not is_mark(settings, window.bytes, place) }
     invariant if search.fallback is some(place) {
       place <= size and fallback is some(end) and window.rounds_up(place, end)

@@ -109,6 +109,7 @@ spec fn Chunker.follows(self, stream: Stream) -> Bool {
     and (@progress.zero_count == 0
       or stream.has_run(@progress.settings, @owed_offset(), offset + 1))
     and (not @is_finished or end == stream.bytes.size)
+    and stream.is_boundary(@ended_offset)
 }
 
 // Whether the client has called `begin_file`, if it has to before its next push.
@@ -131,6 +132,17 @@ pub fn begin_file_follows(edit chunker: Chunker, stream: Stream) {
 
   proof a_gap_at_the_end_is_a_file(chunker, stream)
   chunker.begin_file()
+}
+
+// The next push needs no `begin_file`.
+pub fn end_file_follows(edit chunker: Chunker, stream: Stream) {
+  proved require chunker.follows(stream)
+  proved require chunker.push_offset() == chunker.progress.offset
+    or stream.is_boundary(chunker.push_offset())
+  claim chunker.follows(stream) and (chunker.is_finished or chunker.is_ready_for_push(stream))
+
+  proof a_gap_at_the_end_is_a_file(chunker, stream)
+  chunker.end_file()
 }
 
 // The push may be of any size, as long as it stays within one file.
@@ -287,18 +299,16 @@ pub proof fn a_place_has_only_one_checkpoint(one: Chunker, other: Chunker, strea
   claim one.checkpoint() == other.checkpoint()
 }
 
-// Once a chunker has enough bytes to choose a cut, more of the stream wouldn't change its choice.
+// Once a chunker knows enough to choose a cut, more of the stream wouldn't change its choice.
 proof fn sees_the_streams_window(chunker: Chunker, stream: Stream) {
   require chunker.follows(stream)
 
   spec settings = chunker.progress.settings
-  spec has_enough = chunker.before_gap().size >= cuts.window_size(settings)
-    or (chunker.is_finished or chunker.gaps.size > 0) and chunker.before_gap().size > 0
-  claim if has_enough and chunker.progress.zero_count == 0 {
+  claim if chunker.can_cut() and chunker.progress.zero_count == 0 {
     cuts.first_cut(settings, chunker.window()) == stream.cut_at(settings, chunker.progress.offset)
   }
 
-  if has_enough and chunker.progress.zero_count == 0 {
+  if chunker.can_cut() and chunker.progress.zero_count == 0 {
     window = chunker.window()
     whole = stream.window_at(settings, window.offset)
     end = window.offset + window.bytes.size
@@ -312,7 +322,15 @@ proof fn sees_the_streams_window(chunker: Chunker, stream: Stream) {
     same_members_sorted(window.file_starts, starts, (a, b) => a < b)
     prove window.is_front_of(whole)
 
-    if window.bytes.size < whole.bytes.size {
+    if window.bytes.size < whole.bytes.size and chunker.gaps.size == 0 {
+      sees_its_group(chunker, chunker.group)
+      if chunker.has_file_ended() {
+        prove whole.file_starts.has(end)
+        prove whole.end_of(starts.size) == window.bytes.size
+      }
+
+      cuts.ended_files_are_enough(settings, window, whole, chunker.ended_count())
+    } else if window.bytes.size < whole.bytes.size {
       gap = chunker.gap_list()[0]
       prove gap.offset == end and chunker.has_true_gap(stream, gap)
       if gap.kind is :unchanged {

@@ -115,7 +115,14 @@ pub fn Search.new(settings: ValidSettings, bytes: [u8]) -> Search {
 
 // What a search knows of the bytes that it has passed. It borrows none of them, so it can be kept
 // while more are pushed.
-pub type Bookmark { checksum: u64 = 0, fallback: Size? = none }
+pub type Bookmark { checksum: u64 = 0, pub readonly fallback: Size? = none }
+
+// Whether this is the bookmark of a search that has got as far as `place`, and found no mark.
+pub spec fn Bookmark.is_at(self, settings: ValidSettings, bytes: [u8], place: Int) -> Bool {
+  @checksum == rolled(0, bytes, first_position(settings), place)
+    and @fallback == last_fallback(settings, bytes, place)
+    and first_mark(settings, bytes, place) is none
+}
 
 pub fn Bookmark.new() -> Bookmark { Bookmark {} }
 
@@ -128,6 +135,8 @@ pub fn Search.resume(
   place: Size,
   bookmark: Bookmark,
 ) -> Search {
+  proved require place <= bytes.size and bookmark.is_at(settings, bytes, place)
+
   Search {
     ..Search.new(settings, bytes),
     position: max(first_position(settings), place),

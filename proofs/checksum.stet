@@ -54,6 +54,19 @@ pub proof fn later_bytes_dont_count(settings: ValidSettings, front: [u8], bytes:
   }
 }
 
+pub proof fn a_bookmark_ignores_later_bytes(
+  bookmark: Bookmark,
+  settings: ValidSettings,
+  bytes: [u8],
+  place: Int,
+) {
+  require 0 <= place <= bytes.size
+  claim bookmark.is_at(settings, bytes[..place], place) == bookmark.is_at(settings, bytes, place)
+
+  later_bytes_dont_count(settings, bytes[..place], bytes, place)
+  rolls_the_same(bytes[..place], bytes, first_position(settings), place)
+}
+
 proof fn rolls_the_same(front: [u8], bytes: [u8], start: Int, end: Int) {
   require end <= front.size <= bytes.size, front == bytes[..front.size]
   claim rolled(0, front, start, end) == rolled(0, bytes, start, end)

@@ -66,6 +66,7 @@ spec fn Chunker.has_counted_zeros_since(self, before: Chunker) -> Bool {
     and @file_starts == before.file_starts
     and @passed_files == before.passed_files
     and @is_finished == before.is_finished
+    and @ended_offset == before.ended_offset
     and @push_offset() == before.push_offset()
     and before.ahead() == repeated_byte(0, moved) + @ahead()
     and @owed_files() == before.owed_files()

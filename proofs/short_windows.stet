@@ -1,4 +1,5 @@
-// Shows that a window may stop short at a chunker's gap, and give the cut that a whole one would.
+// Shows that a window may stop short, at a chunker's gap or after a file has ended, and give the
+// cut that a whole one would.
 
 part of cuts
 
@@ -69,4 +70,59 @@ proof fn a_run_ends_the_search(settings: ValidSettings, front: [u8], file: [u8])
 
   limit = file_limit(settings, front, 0)
   marks.later_bytes_dont_count(settings, front, file, limit)
+}
+
+// The front's first `count` files have ended.
+pub proof fn ended_files_are_enough(
+  settings: ValidSettings,
+  front: Window,
+  whole: Window,
+  count: Int,
+) {
+  require front.is_front_of(whole),
+    max(front.file_starts.size, 1) <= count <= front.file_starts.size + 1
+  require whole.end_of(count - 1) == front.end_of(count - 1),
+    not front.has_open_group(settings, count)
+  claim first_cut(settings, front) == first_cut(settings, whole)
+
+  prove every i in 0..count { whole.end_of(i) == front.end_of(i) }
+
+  if front.is_file_start and front.is_tiny(settings, 0) {
+    left_out = min(front.first_left_out(settings, 0), count)
+    limit = front.end_of(left_out - 1)
+    prove every i in 0..left_out {
+      whole.is_tiny(settings, i) and whole.end_of(i) <= settings.max_size
+    }
+
+    prove left_out <= whole.first_left_out(settings, 0)
+    marks.later_bytes_dont_count(settings, front.bytes, whole.bytes, limit)
+    if first_mark(settings, front.bytes, limit) is some(mark) {
+      prove front.group_place(settings) == mark
+      prove whole.group_place(settings) == mark
+    } else {
+      prove front.first_left_out(settings, 0) == left_out
+      prove whole.first_left_out(settings, 0) == left_out
+      prove front.group_place(settings) == whole.group_place(settings)
+        or front.end_of(left_out - 2)
+          < min(front.group_place(settings), whole.group_place(settings))
+    }
+  } else {
+    prove front.bytes[..front.end_of(0)] == whole.bytes[..whole.end_of(0)]
+  }
+}
+
+// What a chunker knows of its group says nothing of later bytes, so it stays true as they come.
+pub proof fn a_group_ignores_later_bytes(
+  group: Group,
+  settings: ValidSettings,
+  window: Window,
+  ends: [Int],
+) {
+  require window.is_valid(), group.size <= window.bytes.size
+  require ends.size == group.file_count, group.file_count <= window.file_starts.size + 1
+  require every i in 0..ends.size { ends[i] == window.offset + window.end_of(i) }
+  claim group.is_of(settings, window.offset, window.bytes[..group.size], ends)
+    == group.is_front_of(settings, window)
+
+  marks.a_bookmark_ignores_later_bytes(group.bookmark, settings, window.bytes, group.size)
 }

@@ -23,6 +23,7 @@ spec fn Chunker.has_moved_on_from(self, before: Chunker) -> Bool {
   from <= to
     and @progress.settings == before.progress.settings
     and @is_finished == before.is_finished
+    and @ended_offset == before.ended_offset
     and @push_offset() == before.push_offset()
     and @ahead() == before.ahead()[to - from..]
     and (every gap in @gap_list() { before.gap_list().has(gap) })
@@ -37,7 +38,7 @@ spec fn Chunker.has_taken(self, before: Chunker, next: Piece?) -> Bool {
   piece = next
     else return @progress == before.progress
       or before.begins_with_a_run() and @is_in_a_run_since(before)
-  if to == @push_offset() and not @is_finished { return false }
+  if to == @push_offset() and not @has_file_ended() { return false }
   if piece.offset != before.owed_offset() or piece.end() != to or @progress.zero_count > 0 {
     return false
   }
@@ -63,13 +64,44 @@ spec fn Chunker.is_at_a_gap(self) -> Bool {
   @progress.zero_count == 0 and @gap_list().first() is some(gap) and gap.offset == @progress.offset
 }
 
-// The cut that a chunker chooses, if it has enough bytes to choose one.
-spec fn Chunker.first_cut(self) -> cuts.Cut? {
+// How many of its window's files a chunker knows to have ended.
+spec fn Chunker.ended_count(self) -> Int {
+  @window().file_starts.size + if @has_file_ended() { 1 } else { 0 }
+}
+
+// Whether a chunker knows enough to choose a cut.
+spec fn Chunker.can_cut(self) -> Bool {
   size = @before_gap().size
-  if size >= cuts.window_size(@progress.settings) or size > 0 and (@is_finished or @gaps.size > 0) {
-    cuts.first_cut(@progress.settings, @window())
-  } else {
-    none
+  size >= cuts.window_size(@progress.settings)
+    or size > 0 and (@is_finished or @gaps.size > 0)
+    or size > 0
+      and @progress.offset < @ended_offset
+      and not @window().has_open_group(@progress.settings, @ended_count())
+}
+
+spec fn Chunker.first_cut(self) -> cuts.Cut? {
+  if @can_cut() { cuts.first_cut(@progress.settings, @window()) } else { none }
+}
+
+// A group is at the front of a chunker's pending bytes just if it's at the front of its window.
+proof fn sees_its_group(chunker: Chunker, group: Group) {
+  spec (settings, offset) = (chunker.progress.settings, chunker.progress.offset)
+  spec (bytes, ends) = (chunker.pending(), chunker.pending_files())
+
+  require offset < chunker.ended_offset, not chunker.is_finished
+  require chunker.gaps.size == 0, bytes.size < chunker.hold_limit()
+
+  claim chunker.window().is_valid() and 1 <= chunker.ended_count() <= ends.size
+  claim every i in 0..ends.size { ends[i] == offset + chunker.window().end_of(i) }
+  claim ends.size <= chunker.window().file_starts.size + 1
+  claim if group.size <= bytes.size and group.file_count <= ends.size {
+    group.is_of(settings, offset, bytes[..group.size], ends[..group.file_count])
+      == group.is_front_of(settings, chunker.window())
+  }
+
+  prove ends.size <= chunker.window().file_starts.size + 1
+  if group.size <= bytes.size and group.file_count <= ends.size {
+    cuts.a_group_ignores_later_bytes(group, settings, chunker.window(), ends[..group.file_count])
   }
 }
 
@@ -97,7 +129,7 @@ spec fn Chunker.is_past_zeros_since(self, before: Chunker) -> Bool {
 spec fn Chunker.has_ended_a_run_since(self, before: Chunker) -> Bool {
   (from, to) = (before.progress.offset, @progress.offset)
   @is_past_zeros_since(before)
-    and (to == @push_offset() and @is_finished
+    and (to == @push_offset() and @has_file_ended()
       or before.pending_files().has(to)
       or to < @push_offset() and before.ahead()[to - from] != 0
       or any gap in before.gap_list() { gap.kind is :unchanged and gap.offset == to })
@@ -171,7 +203,9 @@ proof fn knows_if_a_file_starts(before: Chunker, after: Chunker, stream: Stream)
   require before.follows(stream), after.has_moved_on_from(before), after.is_past_bytes_since(before)
 
   claim every at in from..to { not before.passes_over(at) }
-  claim to == before.push_offset() or after.progress.is_file_start == stream.is_boundary(to)
+  claim to == before.push_offset() and to != before.ended_offset
+    or to == stream.bytes.size
+    or after.progress.is_file_start == stream.is_boundary(to)
 }
 
 proof fn passed_zeros_are_a_run(before: Chunker, after: Chunker, stream: Stream) {
