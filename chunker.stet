@@ -124,6 +124,8 @@ pub type Chunker {
   claim @group.size == 0
     or @group.size < @buffer.size - @pending_start
     or @progress.offset + @group.size <= @ended_offset
+  // No later call takes back that a file has ended.
+  claim every pub method { @ended_offset >= old @ended_offset }
 
 spec fn Piece.end(self) -> Int { @offset + @size }
 
@@ -230,7 +232,7 @@ export fn Chunker.end_file(edit self) {
   })
 
   claim @file_starts == old @file_starts or @file_starts == old @file_starts + [end]
-  claim if old @is_finished or end == @progress.offset {
+  claim if old @is_finished or end == @progress.offset or end == old @ended_offset {
     identical(self, old self)
   } else {
     @ended_offset == end
@@ -390,6 +392,14 @@ export fn Chunker.next(edit self) -> Piece? {
   claim if result is none { @is_collected() }
   claim @buffer == old @buffer and @file_starts == old @file_starts
   claim @progress.settings == old @progress.settings and @is_finished == old @is_finished
+
+  // Of the files that have ended, only a group whose end depends on what comes next is held back.
+  claim if result is none and @progress.offset < @ended_offset {
+    @progress.zero_count == 0
+      and @gaps.size == 0
+      and not @is_finished
+      and @window().has_open_group(@progress.settings, @ended_count())
+  }
 
   @piece_start = @pending_start
   if @progress.zero_count > 0 { return @next_zeros() }

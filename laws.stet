@@ -218,6 +218,19 @@ pub fn resumes_at_the_end_of_a_piece(edit chunker: Chunker) -> (Piece, Chunker)?
   (piece, Chunker.resume(chunker.checkpoint()))
 }
 
+// The checkpoint knows whether the piece ended a file, even if none of the next has been given.
+pub fn resumes_at_the_next_file(edit chunker: Chunker, stream: Stream) -> (Piece, Chunker)? {
+  proved require chunker.follows(stream)
+  claim succeeds
+  claim if succeeds and result is some((piece, resumed)) and piece.end() < stream.bytes.size {
+    resumed.push_offset() == piece.end()
+      and resumed.progress.is_file_start == stream.is_boundary(piece.end())
+  }
+
+  piece = try next_follows(edit chunker, stream)
+  (piece, resume_follows(chunker, stream))
+}
+
 pub proof fn resume_refuses_a_changed_byte(
   chunker: Chunker,
   bytes: [u8; checkpoint_size],
@@ -262,6 +275,34 @@ pub fn next_follows(edit chunker: Chunker, stream: Stream) -> Piece? {
   } by {
     knows_if_a_file_starts(before, chunker, stream)
     prove chunker.piece_bytes() == before.ahead()[..chunker.piece_bytes().size]
+  }
+
+  next
+}
+
+// Once a file or a later one is said to have ended, `next` returns all of its pieces before it
+// returns none. Only tiny files may wait, and no more of them than would fit in one piece.
+pub fn an_ended_file_doesnt_wait(
+  edit chunker: Chunker,
+  stream: Stream,
+  start: Int,
+  end: Int,
+) -> Piece? {
+  spec settings = old chunker.progress.settings
+
+  proved require chunker.follows(stream)
+  proved require stream.has_file(start, end) and end <= chunker.ended_offset
+  claim if result is none and chunker.owed_offset() < end {
+    end - start < settings.tiny_file_size
+      and chunker.ended_offset - chunker.owed_offset() <= settings.max_size
+  }
+
+  next = next_follows(edit chunker, stream)
+  prove if next is none and chunker.owed_offset() < end {
+    end - start < settings.tiny_file_size
+      and chunker.ended_offset - chunker.owed_offset() <= settings.max_size
+  } by {
+    an_open_group_is_tiny_files(chunker, stream, start, end)
   }
 
   next

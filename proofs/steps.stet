@@ -239,3 +239,20 @@ proof fn a_piece_stops_before_a_run(
     data_stops_before_a_run(stream, settings, piece, start)
   }
 }
+
+proof fn an_open_group_is_tiny_files(chunker: Chunker, stream: Stream, start: Int, end: Int) {
+  spec (settings, offset) = (chunker.progress.settings, chunker.progress.offset)
+
+  require chunker.follows(stream), stream.has_file(start, end), offset < end <= chunker.ended_offset
+  require not chunker.is_finished, chunker.gaps.size == 0, chunker.is_collected()
+  require chunker.window().has_open_group(settings, chunker.ended_count())
+
+  claim end - start < settings.tiny_file_size and chunker.ended_offset - offset <= settings.max_size
+
+  sees_its_group(chunker, chunker.group)
+  prove chunker.pending_files().has(end)
+  index = chunker.pending_files().find(end) else 0
+  prove index < chunker.ended_count()
+  prove chunker.window().is_tiny(settings, index)
+  prove stream.is_boundary(offset + chunker.window().end_of(index - 1))
+}
