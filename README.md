@@ -20,6 +20,9 @@ isn't read, and its line is `unchanged OFFSET SIZE -` and a checkpoint. But it's
 reported as tiny or empty, isn't a regular file, or is the one that the run resumes inside. The marks
 may differ when you resume. Where the system can say where a file's holes are, they aren't read either.
 
+After each file it calls `end_file` and writes out its lines, so they're there if the next file blocks or
+is missing. A group of tiny files may still be waiting, as "When a file ends" says.
+
 ## Calling it
 
 ```c
@@ -59,6 +62,50 @@ int main(void) {
 
 Use a chunker on one thread at a time. Separate chunkers share nothing. Running out of memory aborts
 the process, unless the call is inside `chunker_TRY`, which chunker_rt.h describes.
+
+## When a file ends
+
+A file's last pieces are held back until up to `max_size + min_zero_run` more bytes have been given,
+which is 272 KiB with the defaults. **`end_file`** says that the current file has ended, and collecting
+then gives the pieces up to its end. Use it if the next file may be slow to open, or may not open at
+all, and you want to upload this one and report it as safe first.
+
+```c
+#include <stdio.h>
+#include "chunker.h"
+
+int main(void) {
+  chunker_Settings settings = chunker_default_settings();
+  chunker_ChunkerOrSettingsProblem made = chunker_Chunker_new(&settings);
+  if (made.kind != chunker_ChunkerOrSettingsProblem_ok) return 1;
+  chunker_Chunker *chunker = &made.ok;
+
+  static const uint8_t file[100000] = "hello";
+  chunker_Bytes bytes = {file, sizeof file};
+  if (chunker_Chunker_push(chunker, bytes).kind != chunker_NothingOrPushProblem_ok) return 1;
+  chunker_Chunker_end_file(chunker);
+  int64_t file_end = chunker_Chunker_push_offset(chunker);
+
+  chunker_PieceOrNone next;
+  while ((next = chunker_Chunker_next(chunker)).is_some) {
+    printf("store %lld\n", (long long)next.value.size);  // Prints "store 5" and "store 99995".
+    if (next.value.offset + next.value.size >= file_end) puts("safe");  // Prints "safe".
+  }
+
+  // A real client opens its next file here, and calls `finish` after the last.
+  chunker_drop_Chunker(chunker);
+}
+```
+
+- It works for a file that ends in zeros or a hole, and for one that has just been passed over. The
+  pieces stay ready if you give more before you collect them.
+- The stream goes on, and the next byte begins a new file, with or without `begin_file`.
+- It's never refused. It does nothing if it's repeated, after `finish`, or before any byte has been
+  given to a new or resumed stream.
+- **A tiny file may still wait,** because the call never moves a cut. Its group comes once nothing
+  that follows could change where it ends: usually when a file with a mark has ended, the group is
+  full, or a file turns out not to be tiny, and at the latest after `finish`. So report a file as safe
+  when you've stored the piece with its last byte, and not just because you've made the call.
 
 ## A second backup
 
@@ -145,9 +192,9 @@ damage, once that piece and all before it are safely stored.
 - **The place in that file,** which is how many of its bytes are in the pieces so far.
 
 Work out the last two from the piece's end and the number of bytes that you pushed from each file.
-They aren't where you're reading, which may be many files ahead. Until `finish`, no piece has the last
-byte that you pushed, so you always know by then whether a piece ended its file. Here the bytes of a
-hole or an unchanged file count as pushed.
+They aren't where you're reading, which may be many files ahead. No piece has the last byte that you
+pushed until you call `end_file` or `finish`, so you always know by then whether a piece ended its
+file. Here the bytes of a hole or an unchanged file count as pushed.
 
 To resume, pass the 42 bytes to `chunker_Chunker_resume`. Push that file from that place to its present
 end, and then the rest of the list as usual. The offsets go on from those of the first run.
@@ -196,7 +243,9 @@ A rolling checksum of the piece's last 64 bytes picks out *marks*, and four time
 With the defaults and pushes of 128 KiB, one core of a 2.1 GHz Xeon cuts about 1.5 GB/s of random
 data or of 500-byte files, and about 5 GB/s of zeros ([hosts/c/large.c](hosts/c/large.c)).
 
-A chunker holds back `max_size + min_zero_run` bytes before it chooses a cut. If you collect the
+Calling `end_file` and collecting after each tiny file costs a few dozen nanoseconds a file.
+
+A chunker holds back up to `max_size + min_zero_run` bytes before it chooses a cut. If you collect the
 pieces after each push, it keeps at most twice that, plus one push, and 8 bytes for each file in
 those. Its lists grow by doubling and don't shrink, so it may allocate up to twice what it has kept
 at once. That's about 1 MB with those settings, however long the stream is, and 5 MB if every file
@@ -212,7 +261,8 @@ after each call, memory doesn't grow with the number of calls.
 These hold for all settings and streams. Those that compare a chunker with its whole stream, in
 laws.stet and savings.stet, cover streams of up to 256 TiB, and assume that the client gives that
 stream, by any mix of pushes, holes and unchanged files, and calls `begin_file` where a file begins
-that isn't next to an unchanged one.
+that isn't next to an unchanged one. It may call `end_file` there instead, and only calls that where a
+file ends.
 
 **Your data** (chunker.stet, laws.stet, checkpoints.stet)
 - The pieces, in order, are exactly the bytes that were pushed, the holes' zeros and the unchanged
@@ -220,13 +270,20 @@ that isn't next to an unchanged one.
   latest piece's bytes, even after a push.
 - No piece is empty, and no data piece is longer than the maximum.
 - The pieces depend only on the settings, the bytes and where files begin, and not on the sizes of the
-  pushes or on when the pieces are collected.
+  pushes, on when the pieces are collected or on whether `end_file` is called.
 - Resuming from a checkpoint, whenever it was made, gives the same remaining pieces as an
   uninterrupted run. A checkpoint with any one byte changed is refused, and so is anything that
   doesn't have this version's layout, valid settings and the right CRC.
 - A checkpoint that's taken straight after a piece resumes at that piece's end. Until `finish`, no
-  piece has the last byte that was given.
+  piece has the last byte that was given, unless `end_file` was called after that byte.
 - No call panics, given enough memory, and `next` always returns.
+
+**When a file ends** (chunker.stet, laws.stet)
+- After `end_file`, `next` returns all the pieces of that file and of those before it, whatever is given
+  in between. Only tiny files may wait, and no more of them than would fit in one piece.
+- The checkpoint after a piece that ends a file resumes at the start of the next file, even if none of
+  that one had been given.
+- The call changes nothing if it's repeated, after `finish`, or before any byte has been given.
 
 **What you don't read** (chunker.stet, laws.stet)
 - Whether zeros are given as a hole or as bytes never changes a piece.
@@ -267,6 +324,8 @@ that isn't next to an unchanged one.
   table too. If they have to change, it's up to the programmer to raise the checkpoints' version.
 - That looking at the whole stream would give the same cuts. They are compared with a plain model,
   tests/model.tests, on generated streams, from the smallest sizes to above the defaults.
+- That an ended group of tiny files waits no longer than it has to. tests/ended_files.tests compares
+  that with the model. It also tests that pieces come no sooner for a client that never calls `end_file`.
 - That pieces have about the average size, and that after an edit the cuts soon fall where they did.
   Both depend on the data.
 - That other damage to a checkpoint is noticed. Its CRC-32 is no defense against forgery, and a
@@ -276,9 +335,11 @@ that isn't next to an unchanged one.
 - That the time for a hole or an unchanged file doesn't depend on its length. The tests give lengths
   of up to 2^63 - 1, and memory.c gives a million of 1 TiB each.
 - That awkward data isn't many times slower than random data. [hosts/c/speed.c](hosts/c/speed.c)
-  times four kinds of it with 15 settings, none of the two kinds that work badly.
+  times four kinds of it with 15 settings, none of the two kinds that work badly. It also times
+  `end_file` after each of many tiny files.
 - The C callers, which run on real files and on streams of 5 GiB. That includes finding the file and
   the place to resume at, which is the client's job. [hosts/c/test_changed_files.sh](hosts/c/test_changed_files.sh)
   resumes `pieces` from every line, after its files have grown, shrunk or gone.
   [hosts/c/test_unchanged_files.sh](hosts/c/test_unchanged_files.sh) does so with other marks, and
   [hosts/c/test_holes.sh](hosts/c/test_holes.sh) with sparse files, also where the system misreports them.
+  [hosts/c/test_ended_files.sh](hosts/c/test_ended_files.sh) gives it a next file that's missing or blocks.

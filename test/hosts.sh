@@ -15,7 +15,7 @@ compile misinformed_pieces
 sh hosts/c/test_holes.sh dist/pieces dist/misinformed_pieces
 
 # Each example in README.md prints what its comments say.
-for number in 1 2; do
+for number in 1 2 3; do
   awk -v wanted="$number" '/^```/ { is_wanted = $0 == "```c" && ++count == wanted; next } is_wanted' README.md >dist/example.c
   cc -Wall -Wextra -Werror -iquote dist/c dist/example.c dist/c/libchunker.a -o dist/example
   dist/example >dist/printed
