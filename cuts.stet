@@ -271,7 +271,6 @@ inline fn Group.grow(
 
     if end - size >= settings.tiny_file_size { return size }
     if end > settings.max_size { return fallback else size }
-    prove every place in size + 1..end + 1 { window.rounds_up(place, end) }
     if search.find_mark(end) is not none { return end }
     if search.fallback is some(place) and place > size { fallback = end }
     size = end

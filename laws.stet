@@ -141,7 +141,6 @@ pub fn end_file_follows(edit chunker: Chunker, stream: Stream) {
     or stream.is_boundary(chunker.push_offset())
   claim chunker.follows(stream) and (chunker.is_finished or chunker.is_ready_for_push(stream))
 
-  proof a_gap_at_the_end_is_a_file(chunker, stream)
   chunker.end_file()
 }
 
@@ -214,7 +213,7 @@ pub fn resumes_at_the_end_of_a_piece(edit chunker: Chunker) -> (Piece, Chunker)?
   }
 
   piece = try chunker.next()
-  proof checkpoints.reads_back(chunker.progress)
+  proof checkpoints.reads_back(chunker.progress)  // So the resumed chunker has the same progress.
   (piece, Chunker.resume(chunker.checkpoint()))
 }
 
@@ -261,20 +260,15 @@ pub fn next_follows(edit chunker: Chunker, stream: Stream) -> Piece? {
     chunker.piece_bytes() == stream.bytes[piece.offset..piece.end()]
   }
 
-  proof sees_the_streams_window(chunker, stream)
   spec before = chunker
   next = chunker.next()
   prove chunker.has_moved_on_from(before)
-  prove if before.is_at_a_gap() { chunker.has_taken(before, next) }
-  prove if next is none { chunker.has_taken(before, next) }
-  prove if next is some(piece) and piece.kind is :data { chunker.has_taken(before, next) }
   prove chunker.has_taken(before, next)
   proof a_step_follows(before, chunker, next, stream)
   prove if next is some(piece) and piece.kind is :data {
     chunker.piece_bytes() == stream.bytes[piece.offset..piece.end()]
   } by {
     knows_if_a_file_starts(before, chunker, stream)
-    prove chunker.piece_bytes() == before.ahead()[..chunker.piece_bytes().size]
   }
 
   next

@@ -64,7 +64,6 @@ pub proof fn a_bookmark_ignores_later_bytes(
   claim bookmark.is_at(settings, bytes[..place], place) == bookmark.is_at(settings, bytes, place)
 
   later_bytes_dont_count(settings, bytes[..place], bytes, place)
-  rolls_the_same(bytes[..place], bytes, first_position(settings), place)
 }
 
 proof fn rolls_the_same(front: [u8], bytes: [u8], start: Int, end: Int) {

@@ -94,20 +94,12 @@ pub proof fn ended_files_are_enough(
       whole.is_tiny(settings, i) and whole.end_of(i) <= settings.max_size
     }
 
-    prove left_out <= whole.first_left_out(settings, 0)
     marks.later_bytes_dont_count(settings, front.bytes, whole.bytes, limit)
-    if first_mark(settings, front.bytes, limit) is some(mark) {
-      prove front.group_place(settings) == mark
-      prove whole.group_place(settings) == mark
-    } else {
+    if first_mark(settings, front.bytes, limit) is none {
+      // With no mark to end the group, both windows leave out the same file.
       prove front.first_left_out(settings, 0) == left_out
       prove whole.first_left_out(settings, 0) == left_out
-      prove front.group_place(settings) == whole.group_place(settings)
-        or front.end_of(left_out - 2)
-          < min(front.group_place(settings), whole.group_place(settings))
     }
-  } else {
-    prove front.bytes[..front.end_of(0)] == whole.bytes[..whole.end_of(0)]
   }
 }
 
