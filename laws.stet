@@ -213,6 +213,7 @@ pub fn resumes_at_the_end_of_a_piece(edit chunker: Chunker) -> (Piece, Chunker)?
   }
 
   piece = try chunker.next()
+  prove chunker.progress.zero_count == 0          // A run is only returned once it has ended.
   proof checkpoints.reads_back(chunker.progress)  // So the resumed chunker has the same progress.
   (piece, Chunker.resume(chunker.checkpoint()))
 }
