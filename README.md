@@ -258,11 +258,15 @@ after each call, memory doesn't grow with the number of calls.
 
 ## What's proved
 
-These hold for all settings and streams. Those that compare a chunker with its whole stream, in
-laws.stet and savings.stet, cover streams of up to 256 TiB, and assume that the client gives that
-stream, by any mix of pushes, holes and unchanged files, and calls `begin_file` where a file begins
-that isn't next to an unchanged one. It may call `end_file` there instead, and only calls that where a
-file ends.
+These rules are about the library, and hold for all settings. `pieces` is only tested.
+
+The rules about where cuts fall, which pieces wait and what a resumed backup gives have two limits.
+
+- **They cover streams of up to 256 TiB,** counting holes and unchanged files. Longer ones are only
+  tested.
+- **They assume that you tell the truth about your files.** You call `begin_file` or `end_file` between
+  one file and the next, and never inside one. Next to an unchanged file you needn't. After resuming,
+  you give the rest of the same stream.
 
 **Your data** (chunker.stet, laws.stet, checkpoints.stet)
 - The pieces, in order, are exactly the bytes that were pushed, the holes' zeros and the unchanged
@@ -274,37 +278,39 @@ file ends.
 - Resuming from a checkpoint, whenever it was made, gives the same remaining pieces as an
   uninterrupted run. A checkpoint with any one byte changed is refused, and so is anything that
   doesn't have this version's layout, valid settings and the right CRC.
-- A checkpoint that's taken straight after a piece resumes at that piece's end. Until `finish`, no
-  piece has the last byte that was given, unless `end_file` was called after that byte.
+- A checkpoint that's taken straight after a piece resumes at that piece's end.
+- A piece with the last byte that you've given comes only if that byte ends a file. That it also waits
+  for `end_file` or `finish` is only tested.
 - No call panics, given enough memory, and `next` always returns.
 
 **When a file ends** (chunker.stet, laws.stet)
-- After `end_file`, `next` returns all the pieces of that file and of those before it, whatever is given
-  in between. Only tiny files may wait, and no more of them than would fit in one piece.
+- After `end_file`, `next` returns all the pieces of that file and of those before it, even if you give
+  more before you collect. The exception is tiny files, and at most one piece's worth of those may wait.
 - The checkpoint after a piece that ends a file resumes at the start of the next file, even if none of
   that one had been given.
-- The call changes nothing if it's repeated, after `finish`, or before any byte has been given.
+- `end_file` changes nothing if it's repeated, after `finish`, or before any byte has been given.
 
 **What you don't read** (chunker.stet, laws.stet)
 - Whether zeros are given as a hole or as bytes never changes a piece.
 - An unchanged file comes back in its place, as one piece by itself. Every other piece is the one that
-  a backup that read everything has there, with the same bytes. And the file would have been cut as
-  it was in the earlier backup, by the second rule under "What you upload".
+  a backup that read everything has there, with the same bytes.
+- The file's earlier pieces are those that reading it again would give, if its bytes, the settings and
+  the library are the same. Nothing checks that they are.
 - The checkpoint after an unchanged file is the one that would follow its last piece, if more of the
   stream comes after it. At the stream's end that's only tested.
-- Each call is refused just when the table of reasons says, with that reason, and then changes nothing.
+- `push_hole` and `pass_over_file` are refused just when the table in "A second backup" says, with that
+  reason, and then change nothing.
 
 **What you upload** (savings.stet), of the pieces that aren't `unchanged`
 - A tiny file is never split.
 - A file that isn't tiny shares no piece with another, and is cut the same way whatever is around it.
-- Each of its data pieces depends only on the `max_size + min_zero_run` bytes of the file from the
-  piece's start. So an edit can't change a data piece that begins at least that far before it, and
-  once a cut after the edit falls where one did before, so do the rest.
+- An edit to such a file can't change a data piece that begins at least `max_size + min_zero_run` bytes
+  before it. Once a cut after the edit falls at the same place in the content as before, so do the rest.
 - Every long run of zeros comes back whole, as one length, and nothing shorter comes back as a length.
 
 **Settings** (accepted.stet, laws.stet)
-- `new` accepts exactly the settings that the table above allows. `resume` accepts every checkpoint
-  that a chunker makes, and none with settings that the table rules out.
+- `new` accepts exactly the settings that the table in "Where it cuts" allows. `resume` accepts every
+  checkpoint that a chunker makes, and none with settings that the table rules out.
 
 **Where it cuts** (cuts.stet, marks.stet)
 - Each cut is the one that "Where it cuts" gives for the next `max_size + min_zero_run` bytes, which
@@ -313,8 +319,8 @@ file ends.
 
 **Memory** (chunker.stet)
 - If you collect the pieces after each call, a chunker keeps at most twice `max_size + min_zero_run`
-  bytes plus one push, and remembers at most one file's start for each of those, and two long holes or
-  unchanged files.
+  bytes plus one push. It also remembers at most one file's start for each of those bytes, and at most
+  two long holes or unchanged files.
 - A hole counts as a push of at most `min_zero_run + 1` bytes, and an unchanged file keeps no bytes.
 
 ## What's only tested
