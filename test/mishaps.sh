@@ -8,4 +8,5 @@ stet build --lib c chunker.stet -o "$built/c"
 compile() { cc -O2 -Wall -Wextra -Werror -iquote "$built/c" "hosts/c/$1.c" "$built/c/libchunker.a" -o "$built/$1"; }
 
 compile pieces
-sh hosts/c/test_failed_writes.sh "$built/pieces"
+compile cramped_pieces
+sh hosts/c/test_failed_writes.sh "$built/pieces" "$built/cramped_pieces"

@@ -1,7 +1,9 @@
 #!/bin/sh
-# Runs the demo, whose path is the argument, with an output that can't be written.
+# Runs the demo with an output that can't be written. The arguments are its path and that of
+# cramped_pieces.
 set -eu
 pieces=$(realpath "$1")
+cramped=$(realpath "$2")
 folder=$(mktemp -d)
 trap 'rm -r "$folder"' EXIT
 cd "$folder"
@@ -48,3 +50,32 @@ read_slowly() { while dd bs=4096 count=1 status=none >block && [ -s block ]; do 
 { dd oflag=nonblock count=0 status=none; run "$pieces" big a; } | { sleep 1; read_slowly; } >out
 has_given_up || fail "a full pipe that doesn't block is a failure"
 can_be_completed big a || fail "what came through the pipe has no gap"
+
+# The disk fills up at each kind of line, and at any place in one. `striped` has several buffers of
+# lines, and the last group is only printed once the stream is finished.
+echo tiny >tiny
+for n in $(seq 30); do echo "$n" >>striped; truncate -s +20000 striped; done
+set -- tiny a --unchanged b striped tiny tiny
+"$pieces" "$@" >whole
+size=$(wc -c <whole)
+first_line=$(head -n 1 whole | wc -c)
+edges="$((first_line - 1)) $first_line $((first_line + 1)) $((size - 1))"
+
+# The last two stand for a terminal, and for a system with a small buffer.
+for buffering in env "stdbuf -oL" "stdbuf -o100"; do
+  for room in $(seq 0 149 $((size - 1))) $edges; do
+    at="a disk that's full after $room bytes ($buffering)"
+    run env ROOM="$room" $buffering "$cramped" "$@" >out
+    [ "$(wc -c <out)" -eq "$room" ] && can_be_completed "$@" || fail "$at has the front of the listing"
+    has_given_up || fail "$at ends the run before another name is touched"
+  done
+done
+
+run env ROOM="$size" "$cramped" "$@" >out
+[ "$(cat status message)" = 0 ] && cmp -s whole out || fail "a disk with just enough room is no failure"
+
+# By default, the system kills a process that makes one of these writes.
+run bash -c 'ulimit -S -f 1; exec "$0" a p >out' "$pieces"
+has_given_up || fail "a size limit is reported even if its signal isn't ignored"
+run "$pieces" big p | head -n 1 >out
+has_given_up || fail "and so is a pipe whose reader has gone"
