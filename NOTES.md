@@ -36,6 +36,8 @@
     the same moments as before there was such a call, and as fast.
 14. **A file's last checkpoint leads to the next file.** The checkpoint after a piece that ends a file
     resumes at the start of the next file, even if I hadn't begun that one yet.
+15. **A failed write leaves no gap.** Whatever goes wrong with the output of `pieces`, what it has
+    written is the front of the full listing, so resuming from the last whole line completes my backup.
 
 ## Other rules
 - A `min_size` below 64, and an `average_size` close to `min_size`, are accepted, with README.md's
@@ -69,8 +71,7 @@
   `finish`, as any piece with the stream's last byte does. `begin_file` doesn't release such a piece.
 - After `end_file`, a group of tiny files waits only while what comes next could move its end, or while
   it would have the last byte of a later file that isn't said to have ended.
-- `pieces` doesn't say that a file has ended if reading it failed. If its output can't be written, it
-  still goes through all the names before it says so.
+- `pieces` doesn't say that a file has ended if reading it failed.
 - `pieces` doesn't open a marked file that it passes over, so it needs no permission to read it. It
   follows a symbolic link. `--unchanged` twice in a row is a usage error, since the first has no name.
 - The checksum has no secret key, so the sizes of the pieces can reveal that a known file is in a

@@ -23,6 +23,12 @@ may differ when you resume. Where the system can say where a file's holes are, t
 After each file it calls `end_file` and writes out its lines, so they're there if the next file blocks or
 is missing. A group of tiny files may still be waiting, as "When a file ends" says.
 
+At the first write that fails, it says so on standard error and exits with 1, without touching another
+name. That includes a full pipe that doesn't block, and one whose reader has gone. What it has written is
+always the front of the full listing, but the last line may be cut short, as it may if the run is killed.
+**If the last line doesn't end with a newline, drop it before you resume,** and use the checkpoint of the
+line before. If there's no whole line, run the same command again.
+
 ## Calling it
 
 ```c
@@ -349,3 +355,4 @@ The rules about where cuts fall, which pieces wait and what a resumed backup giv
   [hosts/c/test_unchanged_files.sh](hosts/c/test_unchanged_files.sh) does so with other marks, and
   [hosts/c/test_holes.sh](hosts/c/test_holes.sh) with sparse files, also where the system misreports them.
   [hosts/c/test_ended_files.sh](hosts/c/test_ended_files.sh) gives it a next file that's missing or blocks.
+  [hosts/c/test_failed_writes.sh](hosts/c/test_failed_writes.sh) makes its output fail, all through a listing.

@@ -21,7 +21,6 @@ static void clear_disk(int signal_number) {
 __attribute__((constructor)) static void fill_disk(void) {
   getrlimit(RLIMIT_FSIZE, &usual_limit);
   setrlimit(RLIMIT_FSIZE, &(struct rlimit){atoll(getenv("ROOM")), usual_limit.rlim_max});
-  signal(SIGXFSZ, clear_disk);
 }
 
 static const char *touch(const char *path) {
@@ -29,6 +28,9 @@ static const char *touch(const char *path) {
   return path;
 }
 
+// The demo ignores SIGXFSZ, which here has to clear the disk.
+#undef SIG_IGN
+#define SIG_IGN clear_disk
 #define fopen(path, mode) fopen(touch(path), mode)
 #define stat(path, status) stat(touch(path), status)
 #include "pieces.c"

@@ -7,11 +7,13 @@
 // happened since to the files that it had finished. A file that's marked `--unchanged` is one
 // line, and isn't read, unless it's tiny, isn't a regular file or is the one that's resumed inside.
 // Nor are the holes of any file, if the system can say where they are. A file's lines are written
-// out before the next name is touched, unless it's tiny and its group may still grow.
+// out before the next name is touched, unless it's tiny and its group may still grow. It stops
+// at the first write that fails, so its last line may be cut short, but none before that is missing.
 #define _GNU_SOURCE  // For SEEK_HOLE and SEEK_DATA.
 #define _FILE_OFFSET_BITS 64
 #include <errno.h>
 #include <inttypes.h>
+#include <signal.h>
 #include <stdio.h>
 #include <stdlib.h>
 #include <string.h>
@@ -49,8 +51,21 @@ enum {
 
 enum { PUSH_SIZE = 128 * 1024 };
 
+// Call this after each use of stdout. A write that fails drops bytes, and nothing may follow the gap.
+static void check_output(void) {
+  if (!ferror(stdout)) return;
+  fputs("pieces: the output: it couldn't be written\n", stderr);
+  _Exit(1);  // `exit` would write what's still in the buffer.
+}
+
+static void flush_output(void) {
+  fflush(stdout);
+  check_output();
+}
+
 static _Noreturn void die(const char *subject, const char *problem) {
   fprintf(stderr, "pieces: %s: %s\n", subject, problem);
+  flush_output();
   exit(1);
 }
 
@@ -85,6 +100,7 @@ static void print_checkpoint(const Backup *backup) {
     hex[2 * i + 1] = "0123456789abcdef"[saved[i] & 15];
   }
   puts(hex);
+  check_output();
 }
 
 // Moves the place past a piece. If that ends a file, it stops at the next name, even an empty file's.
@@ -109,6 +125,7 @@ static void print_ready_pieces(Backup *backup) {
       const char *kind = piece.kind == chunker_Kind_zeros ? "zeros" : "unchanged";
       printf("%s %" PRId64 " %" PRId64 " - ", kind, piece.offset, piece.size);
     }
+    check_output();
 
     // A real client saves the checkpoint only when every piece so far has been uploaded.
     pass_piece(backup, piece);
@@ -235,7 +252,7 @@ static bool pass_over_file(Backup *backup, File *file) {
 static void end_file(Backup *backup) {
   chunker_Chunker_end_file(&backup->chunker);
   print_ready_pieces(backup);
-  fflush(stdout);  // An error stays set, and `main` reports it.
+  flush_output();
 }
 
 static void start(Backup *backup) {
@@ -285,6 +302,10 @@ static bool list_files(Backup *backup, char **args, int count) {
 }
 
 int main(int argc, char **argv) {
+  // A write to a closed pipe or past a size limit then fails like any other, and is reported.
+  signal(SIGPIPE, SIG_IGN);
+  signal(SIGXFSZ, SIG_IGN);
+
   bool is_resuming = argc > 1 && strcmp(argv[1], "--resume") == 0;
   int first_file = is_resuming ? 3 : 1;
   Backup backup = {.files = calloc(argc, sizeof *backup.files)};
@@ -310,6 +331,6 @@ int main(int argc, char **argv) {
   print_ready_pieces(&backup);
   chunker_drop_Chunker(&backup.chunker);
   free(backup.files);
-  if (fflush(stdout) != 0 || ferror(stdout)) die("the output", "it couldn't be written");
+  flush_output();
   return 0;
 }
