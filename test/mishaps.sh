@@ -10,3 +10,5 @@ compile() { cc -O2 -Wall -Wextra -Werror -iquote "$built/c" "hosts/c/$1.c" "$bui
 compile pieces
 compile cramped_pieces
 sh hosts/c/test_failed_writes.sh "$built/pieces" "$built/cramped_pieces"
+
+sh hosts/c/test_live_files.sh "$built/pieces"
