@@ -11,4 +11,5 @@ compile pieces
 compile cramped_pieces
 sh hosts/c/test_failed_writes.sh "$built/pieces" "$built/cramped_pieces"
 
-sh hosts/c/test_live_files.sh "$built/pieces"
+compile meddled_pieces
+sh hosts/c/test_live_files.sh "$built/pieces" "$built/meddled_pieces"
