@@ -38,6 +38,8 @@
     resumes at the start of the next file, even if I hadn't begun that one yet.
 15. **A failed write leaves no gap.** Whatever goes wrong with the output of `pieces`, what it has
     written is the front of the full listing, so resuming from the last whole line completes my backup.
+16. **I'm told if a file changed as it was read.** `pieces` never exits with 0 if a regular file's size
+    or modification time changed while it read that file. README.md says which changes it can't see.
 
 ## Other rules
 - A `min_size` below 64, and an `average_size` close to `min_size`, are accepted, with README.md's

@@ -29,6 +29,17 @@ always the front of the full listing, but the last line may be cut short, as it 
 **If the last line doesn't end with a newline, drop it before you resume,** and use the checkpoint of the
 line before. If there's no whole line, run the same command again.
 
+If a regular file's size or modification time differs between opening it and reaching its end, `pieces`
+names it on standard error as changed, before it writes the line with its last byte. Those lines may
+describe contents that the file never had, so back it up again. The run goes on, and exits with 3, or
+with 1 if anything failed. It's the opened file that counts, so deleting or replacing its name is no change.
+
+- Pipes, devices and files that are passed over aren't checked.
+- **A change that keeps both the size and the time isn't noticed,** nor is one that's undone, with the
+  time put back, before the file's end is reached.
+- **Nor is a change that falls between a run and its resumption,** or one that a run was interrupted
+  too soon to report. A resumed run doesn't repeat an earlier run's warnings, so keep those.
+
 ## Calling it
 
 ```c
@@ -356,3 +367,4 @@ The rules about where cuts fall, which pieces wait and what a resumed backup giv
   [hosts/c/test_holes.sh](hosts/c/test_holes.sh) with sparse files, also where the system misreports them.
   [hosts/c/test_ended_files.sh](hosts/c/test_ended_files.sh) gives it a next file that's missing or blocks.
   [hosts/c/test_failed_writes.sh](hosts/c/test_failed_writes.sh) makes its output fail, all through a listing.
+  [hosts/c/test_live_files.sh](hosts/c/test_live_files.sh) changes files at each moment of their reading.

@@ -9,6 +9,9 @@
 // Nor are the holes of any file, if the system can say where they are. A file's lines are written
 // out before the next name is touched, unless it's tiny and its group may still grow. It stops
 // at the first write that fails, so its last line may be cut short, but none before that is missing.
+//
+// It exits with 1 if anything failed, with 2 for a usage error, and otherwise with 3 if a regular
+// file's size or modification time changed while it was read.
 #define _GNU_SOURCE  // For SEEK_HOLE and SEEK_DATA.
 #define _FILE_OFFSET_BITS 64
 #include <errno.h>
@@ -38,6 +41,7 @@ typedef struct {
   int file_count;
   // The place after the latest piece. The reading is ahead of it, perhaps by many files.
   Place place;
+  bool has_changed_file;
 } Backup;
 
 // A checkpoint that's printed is the library's, and then three little-endian numbers: the two of a
@@ -63,9 +67,14 @@ static void flush_output(void) {
   check_output();
 }
 
-static _Noreturn void die(const char *subject, const char *problem) {
+static void report(const char *subject, const char *problem) {
+  fflush(stdout);  // If both streams go to one place, the message mustn't land inside a line.
   fprintf(stderr, "pieces: %s: %s\n", subject, problem);
-  flush_output();
+  check_output();
+}
+
+static _Noreturn void die(const char *subject, const char *problem) {
+  report(subject, problem);
   exit(1);
 }
 
@@ -133,12 +142,23 @@ static void print_ready_pieces(Backup *backup) {
   }
 }
 
-// Moves past the first `count` bytes of a file, and refuses one that has no byte after them.
-// A pipe, a device or a file that the system makes up may report any size, so that's only a hint.
-static void skip_bytes(FILE *file, const char *path, int64_t count) {
+static struct stat status_of(FILE *file, const char *path) {
   struct stat status;
   if (fstat(fileno(file), &status) != 0) die(path, strerror(errno));
+  return status;
+}
 
+// Whether a regular file's size or modification time differs from when it was opened.
+static bool has_changed(FILE *file, const char *path, struct stat opened) {
+  if (!S_ISREG(opened.st_mode)) return false;
+  struct stat now = status_of(file, path);
+  return now.st_size != opened.st_size || now.st_mtim.tv_sec != opened.st_mtim.tv_sec ||
+         now.st_mtim.tv_nsec != opened.st_mtim.tv_nsec;
+}
+
+// Moves past the first `count` bytes of a file, and refuses one that has no byte after them.
+// A pipe, a device or a file that the system makes up may report any size, so that's only a hint.
+static void skip_bytes(FILE *file, const char *path, struct stat status, int64_t count) {
   // Seek as far as the size allows, if there really is a byte there.
   int64_t skipped = 0, guess = count < status.st_size ? count : status.st_size;
   if (guess > 0 && fseeko(file, guess - 1, SEEK_SET) == 0) {
@@ -156,12 +176,10 @@ static void skip_bytes(FILE *file, const char *path, int64_t count) {
 typedef struct { int64_t start, end; } Hole;
 
 // Returns a file's first hole from `from` on. If the system knows of none, it's one that no file reaches.
-static Hole find_hole(FILE *file, const char *path, int64_t from) {
+static Hole find_hole(FILE *file, const char *path, struct stat status, int64_t from) {
   const Hole no_hole = {INT64_MAX, INT64_MAX};
 #ifdef SEEK_HOLE
   int fd = fileno(file);
-  struct stat status;
-  if (fstat(fd, &status) != 0) die(path, strerror(errno));
   if (!S_ISREG(status.st_mode) || from >= status.st_size) return no_hole;
 
   // It takes longer to ask than to read a small file that's all on the disk. A large one may have
@@ -183,7 +201,7 @@ static Hole find_hole(FILE *file, const char *path, int64_t from) {
   if (lseek(fd, position, SEEK_SET) < 0) die(path, strerror(errno));
   if (from <= hole.start && hole.start < hole.end) return hole;
 #else
-  (void)file, (void)path, (void)from;
+  (void)file, (void)path, (void)status, (void)from;
 #endif
   return no_hole;
 }
@@ -209,13 +227,14 @@ static void push_file(Backup *backup, Place from) {
   const char *path = backup->files[from.file].path;
   FILE *file = fopen(path, "rb");
   if (!file) die(path, strerror(errno));
+  struct stat opened = status_of(file, path);
 
-  if (from.bytes > 0) skip_bytes(file, path, from.bytes);
+  if (from.bytes > 0) skip_bytes(file, path, opened, from.bytes);
   int64_t file_start = chunker_Chunker_push_offset(chunker) - from.bytes;
   backup->files[from.file].size = INT64_MAX;
   chunker_Chunker_begin_file(chunker);
   for (int64_t at = from.bytes; at < INT64_MAX;) {
-    Hole hole = find_hole(file, path, at);
+    Hole hole = find_hole(file, path, at == from.bytes ? opened : status_of(file, path), at);
     if (!push_bytes(backup, file, path, hole.start - at)) break;
     if (chunker_Chunker_push_hole(chunker, hole.end - hole.start).kind != chunker_NothingOrHoleProblem_ok) {
       die(path, "the stream is too long");
@@ -226,6 +245,13 @@ static void push_file(Backup *backup, Place from) {
   }
 
   if (ferror(file)) die(path, strerror(errno));
+
+  // The piece with the file's last byte waits for `end_file`, so its line comes after this.
+  if (has_changed(file, path, opened)) {
+    report(path, "it changed while it was read");
+    backup->has_changed_file = true;
+  }
+
   fclose(file);
   backup->files[from.file].size = chunker_Chunker_push_offset(chunker) - file_start;
 }
@@ -332,5 +358,5 @@ int main(int argc, char **argv) {
   chunker_drop_Chunker(&backup.chunker);
   free(backup.files);
   flush_output();
-  return 0;
+  return backup.has_changed_file ? 3 : 0;
 }
