@@ -13,3 +13,5 @@ sh hosts/c/test_failed_writes.sh "$built/pieces" "$built/cramped_pieces"
 
 compile meddled_pieces
 sh hosts/c/test_live_files.sh "$built/pieces" "$built/meddled_pieces"
+
+sh hosts/c/test_pipes.sh "$built/pieces"
