@@ -10,6 +10,7 @@ fail() { echo "FAILED: $1" >&2; exit 1; }
 
 # Each of these takes a command that prints the input, and then the demo's options.
 through_a_pipe() { input=$1; shift; $input | "$pieces" "$@" /dev/stdin; }
+through_a_named_pipe() { input=$1; shift; $input >p & "$pieces" "$@" p; }
 
 # `whole` has the lines of an uninterrupted run.
 checkpoint_of() { sed -n "$1p" whole | cut -d' ' -f5; }
@@ -38,6 +39,7 @@ resumes_quickly() {
 }
 
 seq 1 50000 >a
+mkfifo p
 zeros() { head -c "$1" /dev/zero; }
 image() { zeros "$1"; cat a; }
 
@@ -45,3 +47,20 @@ resumes_quickly through_a_pipe "image 1G" || fail "resuming in a pipe costs no m
 [ "$(wc -l <whole)" -eq 9 ] && [ "$(head -n 1 whole | cut -d' ' -f1-3)" = "zeros 0 1073741824" ] || fail "the zeros are line 1"
 is_refused through_a_pipe "zeros 1G" 1 || fail "a pipe that ends at the place is refused"
 is_refused through_a_pipe "zeros 1000" 1 || fail "and so is one that ends before it"
+
+resumes_quickly through_a_named_pipe "image 1G" || fail "nor does resuming in a named pipe cost more"
+
+# The place may be anywhere in a block that's read, and the input may end on either side of it.
+one_more() { zeros "$1"; printf x; }
+for way in through_a_pipe through_a_named_pipe; do
+  for place in 16384 65537 131071 131072 131073 262144 1000000; do
+    for input in "image $place" "one_more $place"; do
+      "$way" "$input" >whole
+      "$way" "$input" --resume "$(checkpoint_of 1)" >rest && tail -n +2 whole | cmp -s - rest || fail "$input resumes $way"
+    done
+    for size in 0 $((place - 1)) "$place"; do
+      is_refused "$way" "zeros $size" 1 || fail "$size bytes $way have none at $place"
+    done
+  done
+done
+wait
