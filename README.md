@@ -14,6 +14,8 @@ pieces. It does no input or output of its own.
 and fingerprint, and then a checkpoint of 132 characters, which holds all that "Resuming a backup"
 says to keep. Given the same names, `dist/pieces --resume CHECKPOINT FILE...` prints the lines that
 came after that one. If it refuses to resume, it says why, prints no piece and exits with 1.
+To resume inside a pipe, or any input that can't seek, give it from its start again. Getting to the
+place then costs about what reading that far does.
 
 The word `--unchanged` before a name marks that one file, as in `dist/pieces a --unchanged b c`. It
 isn't read, and its line is `unchanged OFFSET SIZE -` and a checkpoint. But it's read as usual if it's
@@ -368,3 +370,4 @@ The rules about where cuts fall, which pieces wait and what a resumed backup giv
   [hosts/c/test_ended_files.sh](hosts/c/test_ended_files.sh) gives it a next file that's missing or blocks.
   [hosts/c/test_failed_writes.sh](hosts/c/test_failed_writes.sh) makes its output fail, all through a listing.
   [hosts/c/test_live_files.sh](hosts/c/test_live_files.sh) changes files at each moment of their reading.
+  [hosts/c/test_pipes.sh](hosts/c/test_pipes.sh) times resuming inside a pipe.

@@ -156,6 +156,12 @@ static bool has_changed(FILE *file, const char *path, struct stat opened) {
          now.st_mtim.tv_nsec != opened.st_mtim.tv_nsec;
 }
 
+// Reads at most `limit` bytes, which last until the next call.
+static chunker_Bytes read_block(FILE *file, int64_t limit) {
+  static uint8_t block[PUSH_SIZE];
+  return (chunker_Bytes){block, fread(block, 1, limit < PUSH_SIZE ? limit : PUSH_SIZE, file)};
+}
+
 // Moves past the first `count` bytes of a file, and refuses one that has no byte after them.
 // A pipe, a device or a file that the system makes up may report any size, so that's only a hint.
 static void skip_bytes(FILE *file, const char *path, struct stat status, int64_t count) {
@@ -166,7 +172,7 @@ static void skip_bytes(FILE *file, const char *path, struct stat status, int64_t
     else if (fseeko(file, 0, SEEK_SET) != 0) die(path, strerror(errno));
   }
 
-  while (skipped < count && getc(file) != EOF) skipped++;
+  while (skipped < count && !feof(file) && !ferror(file)) skipped += read_block(file, count - skipped).size;
   int byte = skipped == count ? getc(file) : EOF;
   if (ferror(file)) die(path, strerror(errno));
   if (byte == EOF) die(path, "it no longer has a byte at the checkpoint's place");
@@ -208,15 +214,14 @@ static Hole find_hole(FILE *file, const char *path, struct stat status, int64_t 
 
 // Pushes the next `count` bytes of a file. Returns false if it ends first.
 static bool push_bytes(Backup *backup, FILE *file, const char *path, int64_t count) {
-  static uint8_t block[PUSH_SIZE];
   while (count > 0) {
-    size_t size = fread(block, 1, count < PUSH_SIZE ? count : PUSH_SIZE, file);
-    if (size == 0) return false;
-    if (chunker_Chunker_push(&backup->chunker, (chunker_Bytes){block, size}).kind != chunker_NothingOrPushProblem_ok) {
+    chunker_Bytes block = read_block(file, count);
+    if (block.size == 0) return false;
+    if (chunker_Chunker_push(&backup->chunker, block).kind != chunker_NothingOrPushProblem_ok) {
       die(path, "the stream is too long");
     }
     print_ready_pieces(backup);
-    count -= size;
+    count -= block.size;
   }
   return true;
 }

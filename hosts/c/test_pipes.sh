@@ -27,15 +27,17 @@ timed() { times=$1 began=$(date +%s%N); shift; "$@" && echo $(($(date +%s%N) - b
 best() { sort -n "$1" | head -n 1; }
 
 # Whether resuming from the first line prints the rest, in at most one and a half times as long as
-# the whole backup takes. Each time is the best of three, since the machine may be busy.
+# the whole backup takes. Each time is the best of at least three. A pipe's own speed can halve from
+# one run to the next, even into `cat`, so it may take more for both to have had a good run.
 resumes_quickly() {
   rm -f whole_times rest_times
-  for _ in 1 2 3; do
+  for round in $(seq 20); do
     timed whole_times "$1" "$2" >whole || return 1
     timed rest_times "$1" "$2" --resume "$(checkpoint_of 1)" >rest && tail -n +2 whole | cmp -s - rest || return 1
+    if [ "$round" -ge 3 ] && [ $((2 * $(best rest_times))) -le $((3 * $(best whole_times))) ]; then return 0; fi
   done
-  echo "$1 $2: $(($(best rest_times) / 1000000)) ms to resume, $(($(best whole_times) / 1000000)) ms in all"
-  [ $((2 * $(best rest_times))) -le $((3 * $(best whole_times))) ]
+  echo "Resuming took $(best rest_times) ns, and the whole backup $(best whole_times)." >&2
+  return 1
 }
 
 seq 1 50000 >a
