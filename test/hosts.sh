@@ -22,6 +22,12 @@ for number in 1 2 3; do
   sed -n 's|.*// Prints ||p' dist/example.c | grep -o '"[^"]*"' | tr -d '"' | cmp - dist/printed
 done
 
+# The header by itself says when a checkpoint isn't at a piece's end, and how to find its place.
+awk '/ chunker_Chunker_checkpoint\(/ { print comment; exit } { comment = /^\/\// ? comment substr($0, 3) : "" }' dist/c/chunker.h >dist/comment
+for words in 'straight after `next`' 'long run of zeros' '`resume`' '`push_offset`'; do
+  grep -qF "$words" dist/comment || { echo "FAILED: the header's comment on checkpoints has: $words" >&2; exit 1; }
+done
+
 compile large
 dist/large
 

@@ -2,10 +2,10 @@
 
 import random
 import ../checkpoints { Progress }
-import ../chunker { Chunker, Piece }
+import ../chunker { Chunker, Piece, default_settings }
 import ./client {
-  any_second_stream, any_settings, any_stream, collect, cut, noise, push, push_sparsely, small,
-  stream_of,
+  any_second_stream, any_settings, any_stream, collect, cut, last_pieces, noise, piece_of, push,
+  push_sparsely, small, stream_of,
 }
 
 test "a backup that's interrupted again and again has the same cuts" (seed: Int) {
@@ -92,6 +92,21 @@ test "a checkpoint in a long run of zeros doesn't go back to the run's start" {
   expect second.push_offset() == 4999
   second.push([0, 0, 1])
   expect second.next() == Piece { kind: :zeros, offset: 0, size: 5001 }
+}
+
+test "a checkpoint is at the latest piece's end until `next` is called again" {
+  bytes = concat(["head", List.filled(1_000_000, u8(0)), "tail"])
+  var first = Chunker.new(default_settings())
+  first.push(bytes[..500_000])
+  expect first.next() == Piece { kind: :data, offset: 0, size: 4 }
+  collects_again = each(false, true)
+  if collects_again { expect first.next() is none }
+
+  var second = Chunker.resume(first.checkpoint())
+  place = second.push_offset()
+  expect place == if collects_again { 499_999 } else { 4 }
+  second.push(bytes[place..])
+  expect last_pieces(edit second) == [piece_of(:zeros, 4, 1_000_000), piece_of(:data, 1_000_004, 4)]
 }
 
 test "what's pushed after resuming a finished stream begins a new file" {
