@@ -126,6 +126,8 @@ pub type Chunker {
     or @progress.offset + @group.size <= @ended_offset
   // No later call takes back that a file has ended.
   claim every pub method { @ended_offset >= old @ended_offset }
+  // Only `next` changes the checkpoint.
+  claim every pub method except [next] { @progress == old @progress }
 
 spec fn Piece.end(self) -> Int { @offset + @size }
 

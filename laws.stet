@@ -218,6 +218,22 @@ pub fn resumes_at_the_end_of_a_piece(edit chunker: Chunker) -> (Piece, Chunker)?
   (piece, Chunker.resume(chunker.checkpoint()))
 }
 
+// A checkpoint that's taken at any other time may be later than the latest piece's end, but only
+// inside a long run of zeros that begins there. The zeros before its place are still owed.
+pub fn resumes_later_only_in_a_run(chunker: Chunker, stream: Stream) -> Chunker {
+  spec end = chunker.owed_offset()
+
+  proved require chunker.follows(stream)
+  claim succeeds and result.owed() == repeated_byte(0, result.push_offset() - end)
+  claim succeeds
+    and (result.push_offset() == end
+      or result.push_offset() > end
+        and stream.has_run(chunker.progress.settings, end, result.push_offset() + 1))
+
+  proof checkpoints.reads_back(chunker.progress)
+  Chunker.resume(chunker.checkpoint())
+}
+
 // The checkpoint knows whether the piece ended a file, even if none of the next has been given.
 pub fn resumes_at_the_next_file(edit chunker: Chunker, stream: Stream) -> (Piece, Chunker)? {
   proved require chunker.follows(stream)
