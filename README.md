@@ -225,7 +225,7 @@ end, and then the rest of the list as usual. The offsets go on from those of the
 - **Nothing notices an edit before the place in the unfinished file, or a different list of names.**
   Neither the library nor `pieces` does, so your client has to check for those.
 
-A checkpoint can also be taken after `next` returns none, but in a long run of zeros it's then later
+A checkpoint can also be taken after `next` returns none, but in a long run of zeros it may then be later
 than the latest piece's end. Its place is the `chunker_Chunker_push_offset` of a chunker resumed from it.
 
 ## Where it cuts
@@ -297,7 +297,8 @@ The rules about where cuts fall, which pieces wait and what a resumed backup giv
 - Resuming from a checkpoint, whenever it was made, gives the same remaining pieces as an
   uninterrupted run. A checkpoint with any one byte changed is refused, and so is anything that
   doesn't have this version's layout, valid settings and the right CRC.
-- A checkpoint that's taken straight after a piece resumes at that piece's end.
+- A checkpoint that's taken straight after a piece resumes at that piece's end, and only `next`
+  changes it. Any other resumes where the pieces so far end, or inside a long run of zeros that begins there.
 - A piece with the last byte that you've given comes only if that byte ends a file. That it also waits
   for `end_file` or `finish` is only tested.
 - No call panics, given enough memory, and `next` always returns.

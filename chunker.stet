@@ -190,9 +190,10 @@ export fn Chunker.new(settings: Settings) -> Chunker fails SettingsProblem {
 }
 
 // Takes up an interrupted stream, with the settings that it had. Push the rest of the stream, and
-// `next` returns the pieces that it hadn't returned before the checkpoint. The rest begins at
-// `push_offset`, but don't look for that offset in files that may have changed in size. Keep the
-// file and the place in it with the checkpoint, as README.md's "Resuming a backup" says.
+// `next` returns the pieces that it hadn't returned before the checkpoint. The rest begins at the
+// new chunker's `push_offset`, which isn't always the latest piece's end: see `checkpoint`. Don't
+// look for that offset in files that may have changed in size. Keep the file and the place in it
+// with the checkpoint, as README.md's "Resuming a backup" says.
 export fn Chunker.resume(checkpoint: [u8]) -> Chunker fails CheckpointProblem {
   // It accepts only this version's layout, so not a checkpoint of another size or version.
   claim if succeeds { result.checkpoint()[..] == checkpoint }
@@ -201,8 +202,18 @@ export fn Chunker.resume(checkpoint: [u8]) -> Chunker fails CheckpointProblem {
   Chunker { progress: checkpoints.decode(checkpoint) }
 }
 
-// Returns a checkpoint for the place after the last piece that `next` returned. It can be made at
-// any time, but save it only once all of those pieces are safely stored.
+// Returns a checkpoint, whose *place* is the offset in the stream that you push from after
+// resuming. It can be made at any time, but save it only once all the pieces that `next` has
+// returned are safely stored.
+//
+// If it's made straight after `next` returned a piece, or at any time before you call `next` again,
+// its place is that piece's end. Once `next` has returned none, the place may be later, inside a
+// long run of zeros. The checkpoint has counted the run's zeros up to there, so pushing from the
+// piece's end would add them twice, with no error.
+//
+// To find the place of any checkpoint, even one from before the first piece, pass it to `resume`,
+// and call `push_offset` on the new chunker before you give it anything. This chunker's own
+// `push_offset` isn't the place, but how far you've pushed.
 export fn Chunker.checkpoint(self) -> [u8; checkpoint_size] { checkpoints.encode(@progress) }
 
 // Returns the offset in the stream of the next byte to push.
