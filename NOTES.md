@@ -17,7 +17,8 @@
    run that was never interrupted. If no file has changed, `pieces` prints exactly the remaining
    lines. A damaged checkpoint is refused.
 5. **I don't pay twice for what hasn't changed.** A file that isn't tiny is cut the same way
-   whatever is around it, and a small edit tends to change only the pieces near it.
+   whatever is around it, and a small edit tends to change only the pieces near it. README.md
+   warns of the files of equal records where it doesn't, and their cuts stay as they are.
 6. **I don't upload long runs of zeros.** Each one comes back whole, as a length.
 7. **An upgrade doesn't move my cuts unannounced.** The same settings and stream give the same cuts
    in every release whose checkpoints have the same version.

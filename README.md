@@ -257,6 +257,33 @@ A rolling checksum of the piece's last 64 bytes picks out *marks*, and four time
   has a mark, or before a file that isn't tiny. If the next tiny file wouldn't fit, it ends with the
   last file that has a fallback, or failing that, with the last that fits.
 
+## Files where one record makes the rest new
+
+In some files, **deleting or inserting one record makes every piece after it new,** even with the default
+settings. Curing that would move the cuts of stored backups, so it stays.
+
+- **Which files it hits.** Those whose records all have one length, below `min_size`, and share text that
+  happens to have a mark, such as a log with lines of fixed width, or a table with the same header in each
+  record. Every record then has a mark, so the cuts just count records, and don't return to their old
+  places. With the defaults, each 64 bytes in a row of the shared text have a mark about once in 49,000.
+  That's rare for short lines, but about 1 format in 50 if the records share 1 KiB. A long list of tiny
+  files of one size can be hit in the same way, with each file as a record.
+- **What it costs.** You upload and store the file again from the edit to its end, and so all of it if
+  the first record goes, each time that happens. No data is lost. Appending records, or changing one
+  where it stands, still costs little.
+- **How to recognize it.** Nearly all of the file's pieces have the same size, which is a whole number of
+  records, and is `min_size` or less than one record more. If a record has several marks, a few sizes close
+  to that may take turns. Other files' pieces vary widely, around `average_size`.
+
+For example:
+
+    seq -f '%07.0f INFO health check passed for the upstream service on port 2415, nothing to do' 100000 >log
+    sed 1d log >log2
+    dist/pieces log2 | cut -d' ' -f3 | sort -n | uniq -c
+
+Of log2's 524 pieces, 521 have 16,426 bytes, which is 191 lines. None is a piece of log, so removing 86
+bytes costs all 8.6 MB. With port 2414 there's no mark in the shared text, and one piece of 88 is new.
+
 ## Speed and memory
 
 With the defaults and pushes of 128 KiB, one core of a 2.1 GHz Xeon cuts about 1.5 GB/s of random
@@ -353,7 +380,8 @@ The rules about where cuts fall, which pieces wait and what a resumed backup giv
 - That an ended group of tiny files waits no longer than it has to. tests/ended_files.tests compares
   that with the model. It also tests that pieces come no sooner for a client that never calls `end_file`.
 - That pieces have about the average size, and that after an edit the cuts soon fall where they did.
-  Both depend on the data.
+  Both depend on the data, and neither holds for the "Files where one record makes the rest new".
+  [hosts/c/test_records.sh](hosts/c/test_records.sh) runs that section's example.
 - That other damage to a checkpoint is noticed. Its CRC-32 is no defense against forgery, and a
   forged one is accepted even if no stream could lead to it.
 - What's allocated for the bytes that are kept, and that dropping a chunker frees it.

@@ -15,3 +15,4 @@ compile meddled_pieces
 sh hosts/c/test_live_files.sh "$built/pieces" "$built/meddled_pieces"
 
 sh hosts/c/test_pipes.sh "$built/pieces"
+sh hosts/c/test_records.sh "$built/pieces"

@@ -1,0 +1,31 @@
+#!/bin/sh
+# Runs the demo, whose path is the argument, on the log that README.md warns of.
+set -eu
+pieces=$(realpath "$1")
+folder=$(mktemp -d)
+trap 'rm -r "$folder"' EXIT
+cd "$folder"
+
+fail() { echo "FAILED: $1" >&2; exit 1; }
+
+# Takes a port and a script for sed. It lists the pieces of the edited log in `after`, and the
+# offsets and sizes of those that the first log doesn't have in `new`.
+edit_log() {
+  seq -f "%07.0f INFO health check passed for the upstream service on port $1, nothing to do" 100000 >log
+  sed "$2" log >log2
+  "$pieces" log >before
+  "$pieces" log2 >after
+  awk 'FILENAME == "before" { stored[$4]; next } !($4 in stored) { print $2, $3 }' before after >new
+}
+
+edit_log 2415 1d
+[ "$(wc -l <after)" -eq 524 ] && [ "$(wc -l <new)" -eq 524 ] || fail "with a mark in every line, all the pieces are new"
+[ "$(awk '$3 == 16426' after | wc -l)" -eq 521 ] || fail "and nearly all have one size"
+
+edit_log 2414 1d
+[ "$(wc -l <after)" -eq 88 ] && [ "$(cat new)" = "0 89152" ] || fail "without one, only the first is new"
+
+for edit in '$p' '500s/^/longer /'; do
+  edit_log 2415 "$edit"
+  [ "$(wc -l <new)" -eq 1 ] || fail "appending a line or changing one costs one piece: $edit"
+done
