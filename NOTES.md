@@ -1,12 +1,5 @@
 # Notes
 
-## Open questions
-- **Should a client be able to force out a group of tiny files?** The ticket for `end_file` asks for
-  the pieces up to any file's end. But where a group ends can depend on the files after it, so ending
-  it at the call would break rules 3, 4 and 7, and the demo would never group anything. I kept the
-  rules: such a group waits, and until it comes the client can't report its files as safe. Forcing it
-  out would take a call that's allowed to move cuts.
-
 ## Rules that must always hold
 1. **I get my data back.** The pieces, in order, are exactly the bytes that I pushed, with the
    zeros of each hole, and each unchanged file in its place.
@@ -41,6 +34,8 @@
     written is the front of the full listing, so resuming from the last whole line completes my backup.
 16. **I'm told if a file changed as it was read.** `pieces` never exits with 0 if a regular file's size
     or modification time changed while it read that file. README.md says which changes it can't see.
+17. **No call forces out a group of tiny files.** Cuts that don't move matter more, and finishing the
+    stream gives the group.
 
 ## Other rules
 - A `min_size` below 64, and an `average_size` close to `min_size`, are accepted, with README.md's
