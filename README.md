@@ -259,12 +259,12 @@ A rolling checksum of the piece's last 64 bytes picks out *marks*, and four time
 
 ## Files where one record makes the rest new
 
-In some files, **deleting or inserting one record makes every piece after it new,** even with the default
+In some files, **deleting or inserting one record can make every piece after it new,** even with the default
 settings. Curing that would move the cuts of stored backups, so it stays.
 
 - **Which files it hits.** Those whose records all have one length, below `min_size`, and share text that
   happens to have a mark, such as a log with lines of fixed width, or a table with the same header in each
-  record. Every record then has a mark, so the cuts just count records, and don't return to their old
+  record. Every record then has a mark, so the cuts just count records, and seldom return to their old
   places. With the defaults, each 64 bytes in a row of the shared text have a mark about once in 49,000.
   That's rare for short lines, but about 1 format in 50 if the records share 1 KiB. A long list of tiny
   files of one size can be hit in the same way, with each file as a record.
@@ -273,7 +273,7 @@ settings. Curing that would move the cuts of stored backups, so it stays.
   where it stands, still costs little.
 - **How to recognize it.** Nearly all of the file's pieces have the same size, which is a whole number of
   records, and is `min_size` or less than one record more. If a record has several marks, a few sizes close
-  to that may take turns. Other files' pieces vary widely, around `average_size`.
+  to that may take turns. Most files' pieces vary widely, around `average_size`.
 
 For example:
 
