@@ -4,6 +4,9 @@ A library for C programs that cuts a backup stream at places chosen by its conte
 unchanged data tends to give identical pieces. You read the files, and fingerprint and upload the
 pieces. It does no input or output of its own.
 
+**The sizes of the pieces can reveal that a known file is in a backup,** even if the pieces are
+encrypted, because the checksum has no secret key.
+
 ## Building and running it
 
     stet release chunker.stet --lib c -o dist/c
@@ -14,6 +17,7 @@ pieces. It does no input or output of its own.
 and fingerprint, and then a checkpoint of 132 characters, which holds all that "Resuming a backup"
 says to keep. Given the same names, `dist/pieces --resume CHECKPOINT FILE...` prints the lines that
 came after that one. If it refuses to resume, it says why, prints no piece and exits with 1.
+For a usage error, it prints its usage and exits with 2.
 To resume inside a pipe, or any input that can't seek, give it from its start again. Getting to the
 place then costs about what reading that far does.
 
@@ -193,11 +197,11 @@ A call that's refused changes nothing, and gives the first of these reasons that
 
 | Reason | Call | When |
 |-|-|-|
-| `finished` | Both | After `finish`. |
+| `finished` | Both, and `push` | After `finish`. |
 | `negative` | `push_hole` | The count is below 0. A count of 0 is like an empty push. |
 | `no_bytes` | `pass_over_file` | The size is below 1. |
 | `tiny` | `pass_over_file` | The file is tiny, so it shares its piece. Push it. |
-| `too_long` | Both | The stream would pass 2^63 - 1 bytes. |
+| `too_long` | Both, and `push` | The stream would pass 2^63 - 1 bytes. |
 | `inside_file` | `pass_over_file` | You resumed inside a file, and haven't yet given any more of it. |
 
 ## Resuming a backup
@@ -205,7 +209,8 @@ A call that's refused changes nothing, and gives the first of these reasons that
 Straight after `next` returns a piece, take three things. Save them together, with a check against
 damage, once that piece and all before it are safely stored.
 
-- **The library's checkpoint,** which is the 42 bytes of `chunker_Chunker_checkpoint`.
+- **The library's checkpoint,** which is the 42 bytes of `chunker_Chunker_checkpoint`. It holds none
+  of the data. It does hold the settings, so a resumed stream can't change them.
 - **Which file of your list comes next.** That's the one that the piece ended inside, or if it ended
   with a file's last byte, the next in the list.
 - **The place in that file,** which is how many of its bytes are in the pieces so far.

@@ -1,5 +1,5 @@
-// Proves the rules that save a client from uploading, which are 5 and 6 in NOTES.md. Nothing here
-// is part of the C library.
+// Proves the rules that save a client from uploading: what hasn't changed gives the same pieces,
+// and a long run of zeros comes back as a length. Nothing here is part of the C library.
 //
 // laws.stet shows that `next` only returns pieces for which `has_piece` holds. These laws say what
 // such a piece is like, in terms of the client's own files and with no mention of checksums or
