@@ -8,6 +8,13 @@ cd "$folder"
 
 fail() { echo "FAILED: $1" >&2; exit 1; }
 
+# A pipe is up to twice as fast if both of its ends happen to be on one processor, so times can only
+# be compared if they always are.
+if command -v taskset >/dev/null; then
+  last_processor=$(taskset -cp $$ | sed 's/.*[^0-9]//')
+  taskset -cp "$last_processor" $$ >/dev/null
+fi
+
 # Each of these takes a command that prints the input, and then the demo's options.
 through_a_pipe() { input=$1; shift; $input | "$pieces" "$@" /dev/stdin; }
 through_a_named_pipe() { input=$1; shift; $input >p & "$pieces" "$@" p; }
@@ -27,8 +34,8 @@ timed() { times=$1 began=$(date +%s%N); shift; "$@" && echo $(($(date +%s%N) - b
 best() { sort -n "$1" | head -n 1; }
 
 # Whether resuming from the first line prints the rest, in at most one and a half times as long as
-# the whole backup takes. Each time is the best of at least three. A pipe's own speed can halve from
-# one run to the next, even into `cat`, so it may take more for both to have had a good run.
+# the whole backup takes. Each time is the best of at least three. On a busy machine, it may take more
+# for both to have had a good run.
 resumes_quickly() {
   rm -f whole_times rest_times
   for round in $(seq 20); do
