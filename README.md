@@ -292,7 +292,7 @@ bytes costs all 8.6 MB. With port 2414 there's no mark in the shared text, and o
 ## Speed and memory
 
 With the defaults and pushes of 128 KiB, one core of a 2.1 GHz Xeon cuts about 1.5 GB/s of random
-data or of 500-byte files, and about 5 GB/s of zeros ([hosts/c/large.c](hosts/c/large.c)).
+data or of 500-byte files, and about 5 GB/s of zeros ([test/library/large.c](test/library/large.c)).
 
 Calling `end_file` and collecting after each tiny file costs a few dozen nanoseconds a file.
 
@@ -386,22 +386,22 @@ The rules about where cuts fall, which pieces wait and what a resumed backup giv
   that with the model. It also tests that pieces come no sooner for a client that never calls `end_file`.
 - That pieces have about the average size, and that after an edit the cuts soon fall where they did.
   Both depend on the data, and neither holds for the "Files where one record makes the rest new".
-  [hosts/c/test_records.sh](hosts/c/test_records.sh) runs that section's example.
+  [test/demo/records.sh](test/demo/records.sh) runs that section's example.
 - That other damage to a checkpoint is noticed. Its CRC-32 is no defense against forgery, and a
   forged one is accepted even if no stream could lead to it.
 - What's allocated for the bytes that are kept, and that dropping a chunker frees it.
-  [hosts/c/memory.c](hosts/c/memory.c) counts it in the built library, at real sizes.
+  [test/library/memory.c](test/library/memory.c) counts it in the built library, at real sizes.
 - That the time for a hole or an unchanged file doesn't depend on its length. The tests give lengths
   of up to 2^63 - 1, and memory.c gives a million of 1 TiB each.
-- That awkward data isn't many times slower than random data. [hosts/c/speed.c](hosts/c/speed.c)
+- That awkward data isn't many times slower than random data. [test/library/speed.c](test/library/speed.c)
   times four kinds of it with 15 settings, none of the two kinds that work badly. It also times
   `end_file` after each of many tiny files.
 - The C callers, which run on real files and on streams of 5 GiB. That includes finding the file and
-  the place to resume at, which is the client's job. [hosts/c/test_changed_files.sh](hosts/c/test_changed_files.sh)
+  the place to resume at, which is the client's job. [test/demo/changes_before_resuming.sh](test/demo/changes_before_resuming.sh)
   resumes `pieces` from every line, after its files have grown, shrunk or gone.
-  [hosts/c/test_unchanged_files.sh](hosts/c/test_unchanged_files.sh) does so with other marks, and
-  [hosts/c/test_holes.sh](hosts/c/test_holes.sh) with sparse files, also where the system misreports them.
-  [hosts/c/test_ended_files.sh](hosts/c/test_ended_files.sh) gives it a next file that's missing or blocks.
-  [hosts/c/test_failed_writes.sh](hosts/c/test_failed_writes.sh) makes its output fail, all through a listing.
-  [hosts/c/test_live_files.sh](hosts/c/test_live_files.sh) changes files at each moment of their reading.
-  [hosts/c/test_pipes.sh](hosts/c/test_pipes.sh) times resuming inside a pipe.
+  [test/demo/unchanged_files.sh](test/demo/unchanged_files.sh) does so with other marks, and
+  [test/demo/holes.sh](test/demo/holes.sh) with sparse files, also where the system misreports them.
+  [test/demo/ended_files.sh](test/demo/ended_files.sh) gives it a next file that's missing or blocks.
+  [test/demo/failed_writes.sh](test/demo/failed_writes.sh) makes its output fail, all through a listing.
+  [test/demo/changes_while_reading.sh](test/demo/changes_while_reading.sh) changes files at each moment of their reading.
+  [test/demo/pipes.sh](test/demo/pipes.sh) times resuming inside a pipe.

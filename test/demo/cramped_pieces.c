@@ -1,5 +1,5 @@
 // The demo, on a disk that's full after $ROOM bytes and is cleared as soon as a write has failed,
-// for test_failed_writes.sh. It exits with 99 if the demo touches a name after that.
+// for failed_writes.sh. It exits with 99 if the demo touches a name after that.
 #define _GNU_SOURCE
 #define _FILE_OFFSET_BITS 64
 #include <signal.h>
@@ -33,4 +33,4 @@ static const char *touch(const char *path) {
 #define SIG_IGN clear_disk
 #define fopen(path, mode) fopen(touch(path), mode)
 #define stat(path, status) stat(touch(path), status)
-#include "pieces.c"
+#include "../../hosts/c/pieces.c"

@@ -1,5 +1,5 @@
 // The demo, with the command $CHANGE run just before its read or seek number $MOMENT in the file f,
-// for test_live_files.sh. It exits with 99 if it reaches that file's end sooner.
+// for changes_while_reading.sh. It exits with 99 if it reaches that file's end sooner.
 #define _GNU_SOURCE
 #define _FILE_OFFSET_BITS 64
 #include <stdbool.h>
@@ -25,4 +25,4 @@ static FILE *meddle(FILE *file) {
 #define fopen(path, mode) fopen(note_name(path), mode)
 #define fread(bytes, size, count, file) fread(bytes, size, count, meddle(file))
 #define fseeko(file, offset, whence) fseeko(meddle(file), offset, whence)
-#include "pieces.c"
+#include "../../hosts/c/pieces.c"

@@ -1,4 +1,4 @@
-// The demo, on a system that misinforms it about files, for test_holes.sh. $FAULT says how.
+// The demo, on a system that misinforms it about files, for holes.sh. $FAULT says how.
 #define _GNU_SOURCE
 #define _FILE_OFFSET_BITS 64
 #include <errno.h>
@@ -30,4 +30,4 @@ static off_t odd_lseek(int fd, off_t offset, int whence) {
 
 #define fstat odd_fstat
 #define lseek odd_lseek
-#include "pieces.c"
+#include "../../hosts/c/pieces.c"
