@@ -1,13 +1,12 @@
 #!/bin/sh
-# Builds the demo, and runs the scripts in test/demo/ on it. It runs in the package's folder.
+# Builds the demo, and runs the scripts in test/demo/ on it. It runs in the package's folder. To run
+# only some, name them, as in `test/demo.sh test/demo/holes.sh`.
 . test/common.sh
 
 build_library demo
 compile hosts/c/pieces.c test/demo/*.c
 
-for name in listing changes_before_resuming unchanged_files ended_files pipes records; do
-  sh "test/demo/$name.sh" "$built/pieces"
+[ $# -gt 0 ] || set -- test/demo/*.sh
+for script; do
+  [ "$script" = test/demo/helpers.sh ] || built=$built sh "$script" || fail "$script"
 done
-sh test/demo/holes.sh "$built/pieces" "$built/misinformed_pieces"
-sh test/demo/failed_writes.sh "$built/pieces" "$built/cramped_pieces"
-sh test/demo/changes_while_reading.sh "$built/pieces" "$built/meddled_pieces"

@@ -1,17 +1,7 @@
-#!/bin/sh
-# Runs the demo on files that change while it reads them. The arguments are its path and that of
-# meddled_pieces.
-set -eu
-pieces=$(realpath "$1")
-meddled=$(realpath "$2")
-folder=$(mktemp -d)
-trap 'rm -r "$folder"' EXIT
-cd "$folder"
+# Changes files while the demo reads them.
+. test/demo/helpers.sh
+meddled=$built/meddled_pieces
 
-fail() { echo "FAILED: $1" >&2; exit 1; }
-
-# Takes the exit code, and all that standard error should have.
-ended_with() { [ "$(cat status)" = "$1" ] && [ "$(cat message)" = "$2" ]; }
 changed() { echo "pieces: $1: it changed while it was read"; }
 
 # Takes a command and the names. It runs the command after the demo's first line. The demo can't
@@ -21,11 +11,10 @@ meddle() {
   shift
   rm -f big
   cp -p original big
-  { status=0; "$pieces" "$@" 2>message || status=$?; echo "$status" >status; } |
-    { read -r line; sh -c "$command"; echo "$line"; cat; } >out
+  run "$pieces" "$@" | { read -r line; sh -c "$command"; echo "$line"; cat; } >out
 }
 
-seq 1 50000 >a
+make_a_b_c
 seq 1 20000000 >original
 touch -d yesterday original
 "$pieces" original a >whole
@@ -34,11 +23,11 @@ overwrite="printf 9 | dd of=big conv=notrunc status=none"
 meddle "$overwrite" big a
 ended_with 3 "$(changed big)" && cmp -s whole out || fail "a file that's overwritten is named"
 meddle "printf 9 >>big" big a
-ended_with 3 "$(changed big)" || fail "and so is one that grows"
-[ "$(wc -l <out)" -eq 2612 ] && "$pieces" big a | cmp -s - out || fail "it's read to its new end"
+ended_with 3 "$(changed big)" || fail "a file that grows is named"
+[ "$(wc -l <out)" -eq 2612 ] && "$pieces" big a | cmp -s - out || fail "a file that grows is read to its new end"
 meddle "truncate -s 100000000 big" big a
-ended_with 3 "$(changed big)" || fail "and so is one that's cut"
-[ "$(wc -l <out)" -eq 1568 ] && "$pieces" big a | cmp -s - out || fail "its lines stop where it now does"
+ended_with 3 "$(changed big)" || fail "a file that's cut short is named"
+[ "$(wc -l <out)" -eq 1568 ] && "$pieces" big a | cmp -s - out || fail "the lines of a file that's cut short stop where it now does"
 
 for command in "rm big" "cp a other; mv other big"; do
   meddle "$command" big a
@@ -46,7 +35,7 @@ for command in "rm big" "cp a other; mv other big"; do
 done
 
 meddle "$overwrite" big missing
-ended_with 1 "$(changed big; echo "pieces: missing: No such file or directory")" || fail "a failure outranks a change"
+ended_with 1 "$(changed big; echo "pieces: missing: $no_such_file")" || fail "a failure outranks a change"
 
 if [ -r /proc/version ]; then
   "$pieces" /proc/version >out || fail "a file that's longer than its reported size hasn't changed"

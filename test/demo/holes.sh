@@ -1,26 +1,9 @@
-#!/bin/sh
-# Runs the demo on sparse files. The arguments are its path and that of misinformed_pieces.
-set -eu
-pieces=$(realpath "$1")
-misinformed=$(realpath "$2")
-folder=$(mktemp -d)
-trap 'rm -r "$folder"' EXIT
-cd "$folder"
-
-fail() { echo "FAILED: $1" >&2; exit 1; }
+# Runs the demo on sparse files, also where the system misreports them.
+. test/demo/helpers.sh
+misinformed=$built/misinformed_pieces
 
 # Reading one of these holes would take minutes.
 quickly() { timeout 10 "$pieces" "$@"; }
-
-# Resumes from each line of `whole`. Takes the command and the names.
-resumes_anywhere() {
-  command=$1 line=1
-  shift
-  for saved in $(cut -d' ' -f5 whole); do
-    line=$((line + 1))
-    "$command" --resume "$saved" "$@" >rest && tail -n "+$line" whole | cmp -s - rest || return 1
-  done
-}
 
 printf head >huge
 truncate -s $(((1 << 40) - 4)) huge
@@ -40,7 +23,7 @@ truncate -s $((1 << 40)) ends_with_a_hole
 quickly only_a_hole ends_with_a_hole >whole || fail "a hole at the end of a file isn't read"
 [ "$(cut -d' ' -f1,3 whole | xargs)" = "zeros 1099511627776 data 4 zeros 1099511627772" ] ||
   fail "a hole goes on to the end of its file"
-resumes_anywhere quickly only_a_hole ends_with_a_hole || fail "nor is it read after resuming"
+resumes_anywhere quickly only_a_hole ends_with_a_hole || fail "a hole at the end of a file isn't read after resuming"
 
 # Makes three files out of holes, written zeros and text, with sizes that a seed draws.
 draw_files() {
@@ -48,11 +31,11 @@ draw_files() {
   for name in f1 f2 f3; do
     : >"$name"
     for _ in $(seq $((1 + state / 256 % 6))); do
-      state=$((state * 48271 % 2147483647))
+      draw
       size=$(echo 1 100 4096 8192 16383 16384 20480 131072 300001 | cut -d' ' -f$((1 + state / 256 % 9)))
       case $((state / 65536 % 5)) in
         0 | 1) truncate -s "+$size" "$name" ;;
-        2) head -c "$size" /dev/zero >>"$name" ;;
+        2) zeros "$size" >>"$name" ;;
         3 | 4) seq "$state" $((state + size / 2)) | head -c "$size" >>"$name" ;;
       esac
     done
@@ -64,7 +47,7 @@ for seed in $(seq 1001 1040); do
   draw_files "$seed"
   "$pieces" dense_f1 dense_f2 dense_f3 >whole
   "$pieces" f1 f2 f3 | cmp -s whole - || fail "the holes of seed $seed change no line"
-  cat f2 | "$pieces" f1 /dev/stdin f3 | cmp -s whole - || fail "nor does a pipe, with seed $seed"
+  cat f2 | "$pieces" f1 /dev/stdin f3 | cmp -s whole - || fail "giving a file of seed $seed through a pipe changes no line"
   resumes_anywhere "$pieces" f1 f2 f3 || fail "the files of seed $seed resume"
   for FAULT in larger_size smaller_size refused half_refused ignored; do
     export FAULT

@@ -1,12 +1,5 @@
-#!/bin/sh
-# Runs the demo, whose path is the argument, on the log that README.md warns of.
-set -eu
-pieces=$(realpath "$1")
-folder=$(mktemp -d)
-trap 'rm -r "$folder"' EXIT
-cd "$folder"
-
-fail() { echo "FAILED: $1" >&2; exit 1; }
+# Runs the demo on the log that README.md warns of.
+. test/demo/helpers.sh
 
 # Takes a port and a script for sed. It lists the pieces of the edited log in `after`, and the
 # offsets and sizes of those that the first log doesn't have in `new`.
@@ -20,10 +13,10 @@ edit_log() {
 
 edit_log 2415 1d
 [ "$(wc -l <after)" -eq 524 ] && [ "$(wc -l <new)" -eq 524 ] || fail "with a mark in every line, all the pieces are new"
-[ "$(awk '$3 == 16426' after | wc -l)" -eq 521 ] || fail "and nearly all have one size"
+[ "$(awk '$3 == 16426' after | wc -l)" -eq 521 ] || fail "with a mark in every line, nearly all the pieces have one size"
 
 edit_log 2414 1d
-[ "$(wc -l <after)" -eq 88 ] && [ "$(cat new)" = "0 89152" ] || fail "without one, only the first is new"
+[ "$(wc -l <after)" -eq 88 ] && [ "$(cat new)" = "0 89152" ] || fail "with no mark in the lines' shared text, only the first piece is new"
 
 for edit in '$p' '500s/^/longer /'; do
   edit_log 2415 "$edit"
