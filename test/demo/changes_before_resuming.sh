@@ -81,6 +81,15 @@ library_only=01000040000000000100000004000040000000400000f6fa0700000000000000000
 run_pieces --resume "$library_only" a b c
 was_refused "$malformed" || fail "the library's checkpoint alone is refused"
 
+# Line 8 ends just before the empty file, and line 9 after it.
+: >e
+"$pieces" a e b >whole
+echo hi >e
+resume "$pieces" 8 a e b || fail "an empty file may grow"
+[ "$(cut -d' ' -f1-3 out | xargs)" = "data 288894 3 data 288897 61825 data 350722 172279 data 523001 43978 data 566979 21919" ] ||
+  fail "a file that was empty is read if it comes straight after the piece"
+[ "$(wc -l <whole)" -eq 12 ] && prints_the_rest "$pieces" 9 a e b || fail "a file that was empty is finished once a later piece ends"
+
 # Prints bytes that depend only on a seed. Takes the seed and their number.
 noise() {
   LC_ALL=C awk -v state="$1" -v size="$2" 'BEGIN {
