@@ -15,7 +15,7 @@ fn forged(at: Size, byte: u8) -> [u8; checkpoint_size] {
   bytes
 }
 
-test "the layout is the one that clients have saved" {
+test "a checkpoint's layout is the one that clients have saved" {
   saved = "0100004000000000010000000400004000000040000000f2052a01000000e093040000000000736ec41f"
   expect codec.hex(encode(sample)) == saved
   expect decode(try codec.from_hex(saved)) == sample
@@ -36,7 +36,7 @@ test "a checkpoint of the wrong size is refused" {
   expect decode(concat([encode(sample)[..], "x"])) fails :damaged
 }
 
-test "impossible values are refused, even with the right CRC" {
+test "a checkpoint with an impossible value is refused, even with the right CRC" {
   expect decode(forged(0, 2)) fails :other_version
   expect decode(forged(1, 2)) fails :damaged
   expect decode(forged(5, 1)) fails :damaged      // The minimum is above the maximum.

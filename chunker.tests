@@ -1,4 +1,5 @@
 import crc
+import ./tests/helpers/inputs { flat }
 
 const fixed_size = Settings {
   min_size: 4,
@@ -75,11 +76,11 @@ test "sizes are accepted right up to their limits" {
 
 test "an odd maximum is accepted, and its checkpoints resume" {
   var first = Chunker.new(Settings { ..default_settings(), max_size: 100_003 })
-  first.push(List.filled(250_000, u8(7)))
+  first.push(flat(250_000))
   expect first.next() == Piece { kind: :data, offset: 0, size: 100_003 }
 
   var second = Chunker.resume(first.checkpoint())
-  second.push(List.filled(250_000 - 100_003, u8(7)))
+  second.push(flat(250_000 - 100_003))
   expect second.next() == Piece { kind: :data, offset: 100_003, size: 100_003 }
 }
 

@@ -4,10 +4,11 @@ import codec
 import random
 import ../chunker { Chunker, Piece, default_settings }
 import ../settings { Settings }
-import ./client {
-  any_large_settings, any_second_stream, any_settings, collect, cut, last_pieces, noise, piece_of,
-  push, push_sparsely, ready_pieces, small, stream_of,
+import ./helpers/client { collect, cut, last_pieces, piece_of, push, push_sparsely, ready_pieces }
+import ./helpers/inputs {
+  any_large_settings, any_second_stream, any_settings, flat, noise, small, stream_of, zeros,
 }
+import ./helpers/two_files { after_a, after_b, cuts_of_a, cuts_of_b, file_a, file_b, inside_b }
 import ./model { Stream }
 
 test "saying that files end moves no cut" (seed: Int) {
@@ -68,7 +69,7 @@ test "an ended file's pieces only wait if what comes next could change them" (se
   expect_no_piece_is_late(settings, stream, edit rng)
 }
 
-test "that's also so for groups that reach the maximum" (seed: Int) {
+test "an ended group at the maximum only waits if what comes next could change it" (seed: Int) {
   set_time_limit(120s)
   var rng = random.new(seed)
   settings = Settings {
@@ -97,40 +98,16 @@ test "a group of tiny files waits until a file that isn't tiny ends it" {
   expect ready_pieces(edit chunker) == [piece_of(:data, 0, 8)]
 }
 
-test "without the call, a file's last piece still waits for a whole window" {
+test "without `end_file`, a file's last piece waits for a whole window" {
   var chunker = Chunker.new(small)
-  chunker.push(List.filled(100, u8(7)))
+  chunker.push(flat(100))
   chunker.begin_file()
   expect chunker.next() is none
-  chunker.push(List.filled(255, u8(7)))
+  chunker.push(flat(255))
   expect chunker.next() is none
   chunker.push([7])
   expect ready_pieces(edit chunker) == [piece_of(:data, 0, 100)]
 }
-
-// Returns what `seq first last` prints.
-fn seq(first: Int, last: Int) -> List<u8> {
-  var text = ""
-  for number in first..=last { text.add("{number}\n") }
-  text.into_bytes()
-}
-
-fn file_a() -> List<u8> { seq(1, 50_000) }
-fn file_b() -> List<u8> { seq(50_001, 100_000) }
-
-// Where those files are cut, and three of the checkpoints, as they were before there was
-// `end_file`.
-const cuts_of_a = [0, 39_582, 112_734, 139_362, 165_394, 216_238, 256_107, 288_587, 288_894]
-const cuts_of_b = [288_894, 350_719, 522_998, 566_976, 588_895]
-
-const after_a =
-  "010100400000000001000000040000400000004000007e68040000000000000000000000000020a5d044"
-
-const inside_b =
-  "01000040000000000100000004000040000000400000f6fa07000000000000000000000000003a3bcc35"
-
-const after_b =
-  "010100400000000001000000040000400000004000005ffc080000000000000000000000000076d4eb57"
 
 fn data_between(cuts: [Int]) -> List<Piece> {
   List.filled_by(cuts.size - 1, i => piece_of(:data, cuts[i], cuts[i + 1] - cuts[i]))
@@ -146,7 +123,7 @@ test "a file's last pieces come as soon as it ends" {
   expect last_pieces(edit chunker).is_empty()
 }
 
-test "they stay ready if more is given, which begins a new file" {
+test "an ended file's pieces stay ready if more is given, which begins a new file" {
   var chunker = Chunker.new(default_settings())
   chunker.push(file_a())
   chunker.end_file()
@@ -163,7 +140,7 @@ test "a file may end in a hole or in zeros" {
   chunker.push_hole(1 << 40)
   chunker.end_file()
   expect ready_pieces(edit chunker) == [piece_of(:data, 0, 4), piece_of(:zeros, 4, 1 << 40)]
-  chunker.push(List.filled(16_384, u8(0)))
+  chunker.push(zeros(16_384))
   chunker.end_file()
   expect ready_pieces(edit chunker) == [piece_of(:zeros, 1_099_511_627_780, 16_384)]
 }
@@ -183,7 +160,7 @@ test "an unchanged file comes once it's said to have ended, and saying so again 
   }
 }
 
-test "the call does nothing straight after resuming" {
+test "`end_file` does nothing straight after resuming" {
   var chunker = Chunker.resume(try codec.from_hex(inside_b))
   chunker.end_file()
   expect codec.hex(chunker.checkpoint()) == inside_b
@@ -195,7 +172,7 @@ test "the call does nothing straight after resuming" {
   expect codec.hex(chunker.checkpoint()) == after_b
 }
 
-test "nor does it end a run of zeros that the stream was resumed in" {
+test "`end_file` doesn't end a run of zeros that the stream was resumed in" {
   var first = Chunker.new(small)
   first.push_hole(5000)
   expect first.next() is none

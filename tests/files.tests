@@ -1,6 +1,8 @@
 // How file boundaries affect the cuts.
 
-import ./client { new_bytes, noise, sizes, small }
+import ./helpers/client { sizes }
+import ./helpers/inputs { flat, noise, small }
+import ./helpers/uploads { new_bytes }
 
 test "a file is cut the same way whatever is around it" (before: u8, size: u16, after: u8) {
   file = noise(1, 64 + size % 1000)
@@ -28,13 +30,13 @@ test "tiny files are grouped, and never split" {
 }
 
 test "a tiny file doesn't join a large file, or the last piece of one" {
-  large = List.filled(260, u8(7))
+  large = flat(260)
   expect sizes(small, [noise(1, 10), large, noise(2, 10), noise(3, 10)]) == [10, 256, 4, 20]
 }
 
 test "a file is tiny only below the setting" {
-  expect sizes(small, [List.filled(63, u8(7)), [1]]) == [64]
-  expect sizes(small, [List.filled(64, u8(7)), [1]]) == [64, 1]
+  expect sizes(small, [flat(63), [1]]) == [64]
+  expect sizes(small, [flat(64), [1]]) == [64, 1]
 }
 
 test "removing a tiny file changes only the groups near it" {

@@ -2,10 +2,8 @@
 
 import random
 import ../chunker { Chunker, Piece, default_settings }
-import ./client {
-  any_large_settings, any_second_stream, any_settings, any_stream, cut, cut_sparsely, last_pieces,
-  piece_of, small,
-}
+import ./helpers/client { cut, cut_sparsely, last_pieces, piece_of }
+import ./helpers/inputs { any_large_settings, any_second_stream, any_settings, any_stream, small }
 import ./model
 
 test "zeros give the same pieces as holes and as bytes" (seed: Int) {

@@ -9,7 +9,8 @@ import crc
 import splitmix
 import ../chunker { Chunker, Kind, Piece, default_settings }
 import ../settings { Settings }
-import ./client { collect, cut, push, sizes, small, stream_of }
+import ./helpers/client { collect, cut, push, sizes }
+import ./helpers/inputs { flat, small, stream_of, zeros }
 
 // Unlike `random`'s bytes, these are promised to be the same in every release of Stet.
 fn fixed_noise(seed: Size, size: Size) -> List<u8> {
@@ -18,11 +19,6 @@ fn fixed_noise(seed: Size, size: Size) -> List<u8> {
   bytes.truncate(size)
   bytes
 }
-
-// These have no marks or fallbacks.
-fn flat(size: Size) -> List<u8> { List.filled(size, u8(7)) }
-
-fn zeros(size: Size) -> List<u8> { List.filled(size, u8(0)) }
 
 fn default_sizes(files: [List<u8>]) -> List<Int> { sizes(default_settings(), files) }
 

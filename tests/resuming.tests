@@ -3,9 +3,9 @@
 import random
 import ../checkpoints { Progress }
 import ../chunker { Chunker, Piece, default_settings }
-import ./client {
-  any_second_stream, any_settings, any_stream, collect, cut, last_pieces, noise, piece_of, push,
-  push_sparsely, small, stream_of,
+import ./helpers/client { collect, cut, last_pieces, piece_of, push, push_sparsely }
+import ./helpers/inputs {
+  any_second_stream, any_settings, any_stream, flat, noise, small, stream_of, zeros,
 }
 
 test "a backup that's interrupted again and again has the same cuts" (seed: Int) {
@@ -67,7 +67,7 @@ test "the cuts are the same far into a backup, right up to the last offset" (see
 
 test "a checkpoint knows whether it's at the start of a file, whatever the client says" {
   // The first checkpoint is before a file's short last piece, and the second is before a group.
-  stream = stream_of([List.filled(260, u8(7)), noise(1, 10), noise(2, 10)])
+  stream = stream_of([flat(260), noise(1, 10), noise(2, 10)])
   done_count = each(1, 2)
   var first = Chunker.new(small), pieces = List<Piece>()
   while first.push_offset() < stream.bytes.size { push(edit first, stream, 1000) }
@@ -85,7 +85,7 @@ test "a checkpoint knows whether it's at the start of a file, whatever the clien
 
 test "a checkpoint in a long run of zeros doesn't go back to the run's start" {
   var first = Chunker.new(small)
-  first.push(List.filled(5000, u8(0)))
+  first.push(zeros(5000))
   expect first.next() is none
 
   var second = Chunker.resume(first.checkpoint())
@@ -95,7 +95,7 @@ test "a checkpoint in a long run of zeros doesn't go back to the run's start" {
 }
 
 test "a checkpoint is at the latest piece's end until `next` is called again" {
-  bytes = concat(["head", List.filled(1_000_000, u8(0)), "tail"])
+  bytes = concat(["head", zeros(1_000_000), "tail"])
   var first = Chunker.new(default_settings())
   first.push(bytes[..500_000])
   expect first.next() == Piece { kind: :data, offset: 0, size: 4 }
@@ -110,7 +110,7 @@ test "a checkpoint is at the latest piece's end until `next` is called again" {
 }
 
 test "what's pushed after resuming a finished stream begins a new file" {
-  stream = stream_of([List.filled(100, u8(7)), noise(1, 10), noise(2, 10)])
+  stream = stream_of([flat(100), noise(1, 10), noise(2, 10)])
   var first = Chunker.new(small), pieces = List<Piece>()
   push(edit first, stream, 100)
   first.finish()

@@ -2,9 +2,9 @@
 
 import random
 import ../settings { Settings }
-import ./client {
-  any_large_settings, any_settings, any_stream, cut, cut_unevenly, new_bytes, noise, sizes, small,
-}
+import ./helpers/client { cut, cut_unevenly, sizes }
+import ./helpers/inputs { any_large_settings, any_settings, any_stream, flat, noise, small }
+import ./helpers/uploads { new_bytes }
 import ./model
 
 test "the pieces cover the stream, and each one fits" (seed: Int) {
@@ -32,7 +32,7 @@ test "the cuts are the model's, however the bytes are pushed" (seed: Int) {
 test "an empty stream has no pieces" { expect sizes(small, []).is_empty() }
 
 test "content with no marks or fallbacks is cut at the maximum" {
-  expect sizes(small, [List.filled(600, u8(7))]) == [256, 256, 88]
+  expect sizes(small, [flat(600)]) == [256, 256, 88]
 }
 
 test "inserting a byte changes only the pieces near it" {

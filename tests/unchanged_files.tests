@@ -4,10 +4,11 @@ import codec
 import random
 import ../chunker { Chunker, Piece, default_settings }
 import ../settings { Settings }
-import ./client {
-  any_large_settings, any_second_stream, any_settings, cut, cut_unevenly, last_pieces, piece_of,
-  push, small, stream_of,
+import ./helpers/client { cut, cut_unevenly, last_pieces, piece_of, push }
+import ./helpers/inputs {
+  any_large_settings, any_second_stream, any_settings, small, stream_of, zeros,
 }
+import ./helpers/two_files { file_b, inside_b }
 import ./model { Stream }
 
 test "the cuts around unchanged files are the model's, however the bytes are pushed" (seed: Int) {
@@ -19,7 +20,7 @@ test "the cuts around unchanged files are the model's, however the bytes are pus
   expect cut_unevenly(settings, stream, edit rng) == expected
 }
 
-test "with each file's earlier pieces in its place, it's as if everything was read" (seed: Int) {
+test "reusing each unchanged file's earlier pieces is the same as reading it" (seed: Int) {
   set_time_limit(120s)
   var rng = random.new(seed), pieces = List<Piece>()
   settings = if rng.chance(0.9) { any_settings(edit rng) } else { any_large_settings(edit rng) }
@@ -54,7 +55,7 @@ fn checkpoints_of(settings: Settings, stream: Stream) -> List<(Int, Text)> {
   found
 }
 
-test "each checkpoint is the one that a backup of everything has at that place" (seed: Int) {
+test "passing over files gives the checkpoints that reading them would" (seed: Int) {
   var rng = random.new(seed)
   settings = any_settings(edit rng)
   stream = any_second_stream(edit rng, settings)
@@ -116,18 +117,14 @@ test "an unchanged file's piece waits until something follows it" {
   expect chunker.next() == piece_of(:unchanged, 1001, 2000) and chunker.next() is none
 }
 
-test "after resuming inside a file, some of that file has to come first" {
-  // The file is what `seq 50001 100000` prints, and the checkpoint is 65,897 bytes before its end.
-  saved = "01000040000000000100000004000040000000400000f6fa07000000000000000000000000003a3bcc35"
-  var chunker = Chunker.resume(try codec.from_hex(saved)), file = ""
-  for number in 50_001..=100_000 { file.add("{number}\n") }
-
+test "after resuming inside a file, some of it has to come before an unchanged file" {
+  var chunker = Chunker.resume(try codec.from_hex(inside_b))
   expect chunker.pass_over_file(350_000) fails :inside_file
   chunker.begin_file()
   chunker.push("")
   chunker.push_hole(0)
   expect chunker.pass_over_file(350_000) fails :inside_file
-  chunker.push(file.bytes.last_items(65_897))
+  chunker.push(file_b().last_items(65_897))
   chunker.pass_over_file(350_000)
   expect last_pieces(edit chunker) == [
     piece_of(:data, 522_998, 43_978),
@@ -136,9 +133,9 @@ test "after resuming inside a file, some of that file has to come first" {
   ]
 }
 
-test "resuming in a long run of zeros is inside a file too" {
+test "after resuming in a long run of zeros, some of it has to come before an unchanged file" {
   var first = Chunker.new(small)
-  first.push(List.filled(5000, u8(0)))
+  first.push(zeros(5000))
   expect first.next() is none
 
   var second = Chunker.resume(first.checkpoint())
