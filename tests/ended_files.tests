@@ -4,7 +4,9 @@ import codec
 import random
 import ../chunker { Chunker, Piece, default_settings }
 import ../settings { Settings }
-import ./helpers/client { collect, cut, last_pieces, piece_of, push, push_sparsely, ready_pieces }
+import ./helpers/client {
+  Habits, collect, cut, cut_with, give_part, last_pieces, piece_of, ready_pieces,
+}
 import ./helpers/inputs {
   any_large_settings, any_second_stream, any_settings, flat, noise, small, stream_of, zeros,
 }
@@ -16,15 +18,14 @@ test "saying that files end moves no cut" (seed: Int) {
   var rng = random.new(seed)
   settings = if rng.chance(0.9) { any_settings(edit rng) } else { any_large_settings(edit rng) }
   stream = any_second_stream(edit rng, settings)
-  var chunker = Chunker.new(settings), pieces = List<Piece>()
-  while chunker.push_offset() < stream.bytes.size {
-    file_end = stream.file_end(chunker.push_offset())
-    push_sparsely(edit chunker, stream, rng.between(0, settings.max_size))
-    if chunker.push_offset() == file_end and rng.chance(0.8) { chunker.end_file() }
-    while rng.chance(0.8) and collect(edit chunker, stream, edit pieces) {}
+  habits = Habits {
+    largest_part: settings.max_size,
+    hole_chance: 1.0,
+    end_file_chance: 0.8,
+    collect_chance: 0.8,
   }
 
-  expect pieces + last_pieces(edit chunker) == cut(settings, stream)
+  expect cut_with(habits, settings, stream, edit rng) == cut(settings, stream)
 }
 
 // Gives a stream in parts of random sizes, and says that most of its files end. Whenever it has
@@ -33,12 +34,8 @@ fn expect_no_piece_is_late(settings: Settings, stream: Stream, edit rng: random.
   var chunker = Chunker.new(settings), pieces = List<Piece>(), ended = 0
   while chunker.push_offset() < stream.bytes.size {
     file_end = stream.file_end(chunker.push_offset())
-    size = rng.between(0, 2 * (file_end - chunker.push_offset()))
-    if rng.chance(0.5) {
-      push_sparsely(edit chunker, stream, size)
-    } else {
-      push(edit chunker, stream, size)
-    }
+    habits = Habits { largest_part: 2 * (file_end - chunker.push_offset()), hole_chance: 0.5 }
+    give_part(edit chunker, stream, habits, edit rng)
 
     offset = chunker.push_offset()
     if offset == file_end and rng.chance(0.8) {

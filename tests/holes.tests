@@ -2,7 +2,7 @@
 
 import random
 import ../chunker { Chunker, Piece, default_settings }
-import ./helpers/client { cut, cut_sparsely, last_pieces, piece_of }
+import ./helpers/client { any_sparse_habits, cut, cut_with, last_pieces, piece_of }
 import ./helpers/inputs { any_large_settings, any_second_stream, any_settings, any_stream, small }
 import ./model
 
@@ -11,7 +11,8 @@ test "zeros give the same pieces as holes and as bytes" (seed: Int) {
   var rng = random.new(seed)
   settings = if rng.chance(0.9) { any_settings(edit rng) } else { any_large_settings(edit rng) }
   stream = any_stream(edit rng, settings)
-  expect cut_sparsely(settings, stream, edit rng) == cut(settings, stream)
+  habits = any_sparse_habits(edit rng, settings)
+  expect cut_with(habits, settings, stream, edit rng) == cut(settings, stream)
 }
 
 test "holes, pushes and unchanged files in any mix give the model's cuts" (seed: Int) {
@@ -19,7 +20,8 @@ test "holes, pushes and unchanged files in any mix give the model's cuts" (seed:
   for _ in 0..10 {
     settings = any_settings(edit rng)
     stream = any_second_stream(edit rng, settings)
-    expect cut_sparsely(settings, stream, edit rng) == model.pieces(settings, stream)
+    habits = any_sparse_habits(edit rng, settings)
+    expect cut_with(habits, settings, stream, edit rng) == model.pieces(settings, stream)
   }
 }
 

@@ -9,7 +9,7 @@ import crc
 import splitmix
 import ../chunker { Chunker, Kind, Piece, default_settings }
 import ../settings { Settings }
-import ./helpers/client { collect, cut, push, sizes }
+import ./helpers/client { collect, cut, push_file, sizes }
 import ./helpers/inputs { flat, small, stream_of, zeros }
 
 // Unlike `random`'s bytes, these are promised to be the same in every release of Stet.
@@ -119,7 +119,7 @@ test "known cuts: a checkpoint that version 1 saved gives version 1's remaining 
     "010000400000000001000000040000400000004000001a0b0400000000000000000000000000a55c137a"
   stream = stream_of([fixed_noise(1, 1_000_000)])
   var chunker = Chunker.resume(try codec.from_hex(after_three)), pieces = List<Piece>()
-  push(edit chunker, stream, stream.bytes.size)
+  push_file(edit chunker, stream)
   chunker.finish()
   while collect(edit chunker, stream, edit pieces) {}
   expect pieces.map(piece => piece.size) == noise_sizes[3..]

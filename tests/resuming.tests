@@ -3,7 +3,7 @@
 import random
 import ../checkpoints { Progress }
 import ../chunker { Chunker, Piece, default_settings }
-import ./helpers/client { collect, cut, last_pieces, piece_of, push, push_sparsely }
+import ./helpers/client { Habits, collect, cut, give_part, last_pieces, piece_of, push_file }
 import ./helpers/inputs {
   any_second_stream, any_settings, any_stream, flat, noise, small, stream_of, zeros,
 }
@@ -31,12 +31,13 @@ test "a backup that's interrupted again and again has the same cuts" (seed: Int)
       (saved, saved_count) = (chunker.checkpoint(), pieces.size)
     } else if not collect(edit chunker, stream, edit pieces) {
       if is_finished { break }
-      if is_second and rng.chance(0.7) {
-        push_sparsely(edit chunker, stream, rng.between(0, 2 * settings.max_size))
+      habits = if is_second and rng.chance(0.7) {
+        Habits { largest_part: 2 * settings.max_size, hole_chance: 1.0 }
       } else {
-        push(edit chunker, stream, rng.between(0, settings.max_size))
+        Habits { largest_part: settings.max_size }
       }
 
+      give_part(edit chunker, stream, habits, edit rng)
       if says_files_end and stream.file_starts.has(chunker.push_offset()) { chunker.end_file() }
       is_finished = chunker.push_offset() == stream.bytes.size
       if is_finished { chunker.finish() }
@@ -70,14 +71,14 @@ test "a checkpoint knows whether it's at the start of a file, whatever the clien
   stream = stream_of([flat(260), noise(1, 10), noise(2, 10)])
   done_count = each(1, 2)
   var first = Chunker.new(small), pieces = List<Piece>()
-  while first.push_offset() < stream.bytes.size { push(edit first, stream, 1000) }
+  while first.push_offset() < stream.bytes.size { push_file(edit first, stream) }
   first.finish()
   for _ in 0..done_count { expect collect(edit first, stream, edit pieces) }
 
   var second = Chunker.resume(first.checkpoint())
   if each(true, false) { second.begin_file() }
   second.push([stream.bytes[second.push_offset()]])
-  while second.push_offset() < stream.bytes.size { push(edit second, stream, 1000) }
+  while second.push_offset() < stream.bytes.size { push_file(edit second, stream) }
   second.finish()
   while collect(edit second, stream, edit pieces) {}
   expect pieces.map(piece => piece.size) == [256, 4, 20]
@@ -112,12 +113,12 @@ test "a checkpoint is at the latest piece's end until `next` is called again" {
 test "what's pushed after resuming a finished stream begins a new file" {
   stream = stream_of([flat(100), noise(1, 10), noise(2, 10)])
   var first = Chunker.new(small), pieces = List<Piece>()
-  push(edit first, stream, 100)
+  push_file(edit first, stream)
   first.finish()
   while collect(edit first, stream, edit pieces) {}
 
   var second = Chunker.resume(first.checkpoint())
-  for _ in 0..2 { push(edit second, stream, 10) }
+  for _ in 0..2 { push_file(edit second, stream) }
   second.finish()
   while collect(edit second, stream, edit pieces) {}
   expect pieces.map(piece => piece.size) == [100, 20]

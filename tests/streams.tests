@@ -2,7 +2,7 @@
 
 import random
 import ../settings { Settings }
-import ./helpers/client { cut, cut_unevenly, sizes }
+import ./helpers/client { any_uneven_habits, cut, cut_with, sizes }
 import ./helpers/inputs { any_large_settings, any_settings, any_stream, flat, noise, small }
 import ./helpers/uploads { new_bytes }
 import ./model
@@ -11,7 +11,7 @@ test "the pieces cover the stream, and each one fits" (seed: Int) {
   var rng = random.new(seed), end = 0
   settings = any_settings(edit rng)
   stream = any_stream(edit rng, settings)
-  for piece in cut_unevenly(settings, stream, edit rng) {
+  for piece in cut_with(any_uneven_habits(edit rng), settings, stream, edit rng) {
     expect piece.offset == end and piece.size >= 1
     expect piece.kind is :zeros or piece.size <= settings.max_size
     end += piece.size
@@ -26,7 +26,7 @@ test "the cuts are the model's, however the bytes are pushed" (seed: Int) {
   stream = any_stream(edit rng, settings)
   expected = model.pieces(settings, stream)
   expect cut(settings, stream) == expected
-  expect cut_unevenly(settings, stream, edit rng) == expected
+  expect cut_with(any_uneven_habits(edit rng), settings, stream, edit rng) == expected
 }
 
 test "an empty stream has no pieces" { expect sizes(small, []).is_empty() }

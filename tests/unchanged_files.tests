@@ -4,7 +4,9 @@ import codec
 import random
 import ../chunker { Chunker, Piece, default_settings }
 import ../settings { Settings }
-import ./helpers/client { cut, cut_unevenly, last_pieces, piece_of, push }
+import ./helpers/client {
+  Habits, any_uneven_habits, cut, cut_with, give_part, last_pieces, piece_of,
+}
 import ./helpers/inputs {
   any_large_settings, any_second_stream, any_settings, small, stream_of, zeros,
 }
@@ -17,7 +19,8 @@ test "the cuts around unchanged files are the model's, however the bytes are pus
   stream = any_second_stream(edit rng, settings)
   expected = model.pieces(settings, stream)
   expect cut(settings, stream) == expected
-  expect cut_unevenly(settings, stream, edit rng) == expected
+  expect cut_with(Habits { needless_begin_chance: 0.0 }, settings, stream, edit rng) == expected
+  expect cut_with(any_uneven_habits(edit rng), settings, stream, edit rng) == expected
 }
 
 test "reusing each unchanged file's earlier pieces is the same as reading it" (seed: Int) {
@@ -25,7 +28,7 @@ test "reusing each unchanged file's earlier pieces is the same as reading it" (s
   var rng = random.new(seed), pieces = List<Piece>()
   settings = if rng.chance(0.9) { any_settings(edit rng) } else { any_large_settings(edit rng) }
   stream = any_second_stream(edit rng, settings)
-  for piece in cut(settings, stream) {
+  for piece in cut_with(Habits {}, settings, stream, edit rng) {
     if piece.kind is not :unchanged {
       pieces.push(piece)
       continue
@@ -44,9 +47,12 @@ test "reusing each unchanged file's earlier pieces is the same as reading it" (s
 }
 
 // Returns where each piece ends, and the checkpoint after it.
-fn checkpoints_of(settings: Settings, stream: Stream) -> List<(Int, Text)> {
+fn checkpoints_of(settings: Settings, stream: Stream, edit rng: random.Rng) -> List<(Int, Text)> {
   var chunker = Chunker.new(settings), found = List<(Int, Text)>()
-  while chunker.push_offset() < stream.bytes.size { push(edit chunker, stream, stream.bytes.size) }
+  while chunker.push_offset() < stream.bytes.size {
+    give_part(edit chunker, stream, Habits {}, edit rng)
+  }
+
   chunker.finish()
   while chunker.next() is some(piece) {
     found.push((piece.offset + piece.size, codec.hex(chunker.checkpoint())))
@@ -59,8 +65,8 @@ test "passing over files gives the checkpoints that reading them would" (seed: I
   var rng = random.new(seed)
   settings = any_settings(edit rng)
   stream = any_second_stream(edit rng, settings)
-  expected = checkpoints_of(settings, Stream { ..stream, unchanged: [] })
-  expect checkpoints_of(settings, stream).all(found => expected.has(found))
+  expected = checkpoints_of(settings, Stream { ..stream, unchanged: [] }, edit rng)
+  expect checkpoints_of(settings, stream, edit rng).all(found => expected.has(found))
 }
 
 test "an unchanged file ends the file before it, and a refusal changes nothing" {
