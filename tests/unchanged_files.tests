@@ -5,7 +5,7 @@ import random
 import ../chunker { Chunker, Piece, default_settings }
 import ../settings { Settings }
 import ./helpers/client {
-  Habits, any_uneven_habits, cut, cut_with, give_part, last_pieces, piece_of,
+  Habits, any_uneven_habits, cut, cut_with, give_part, last_pieces, piece_of, ready_pieces,
 }
 import ./helpers/inputs {
   any_large_settings, any_second_stream, any_settings, small, stream_of, zeros,
@@ -123,6 +123,23 @@ test "an unchanged file's piece waits until something follows it" {
   expect chunker.next() == piece_of(:unchanged, 1001, 2000) and chunker.next() is none
 }
 
+test "`begin_file`, an empty push and an empty hole don't release an unchanged file's piece" {
+  var chunker = Chunker.new(default_settings())
+  chunker.pass_over_file(20_000)
+  chunker.begin_file()
+  expect chunker.next() is none
+  chunker.push("")
+  expect chunker.next() is none
+  chunker.push_hole(0)
+  expect chunker.next() is none
+
+  chunker.push_hole(1)
+  expect ready_pieces(edit chunker) == [piece_of(:unchanged, 0, 20_000)]
+  chunker.finish()
+  expect chunker.next() == piece_of(:data, 20_000, 1) and chunker.piece_bytes() == [0]
+  expect chunker.next() is none
+}
+
 test "after resuming inside a file, some of it has to come before an unchanged file" {
   var chunker = Chunker.resume(try codec.from_hex(inside_b))
   expect chunker.pass_over_file(350_000) fails :inside_file
@@ -137,6 +154,15 @@ test "after resuming inside a file, some of it has to come before an unchanged f
     piece_of(:data, 566_976, 21_919),
     piece_of(:unchanged, 588_895, 350_000),
   ]
+}
+
+test "`inside_file` is the last reason to refuse an unchanged file, and no refusal moves the place" {
+  var chunker = Chunker.resume(try codec.from_hex(inside_b))
+  expect chunker.pass_over_file(0) fails :no_bytes
+  expect chunker.pass_over_file(16_383) fails :tiny
+  expect chunker.pass_over_file(Int.max_value()) fails :too_long
+  expect chunker.pass_over_file(16_384) fails :inside_file
+  expect chunker.push_offset() == 522_998 and codec.hex(chunker.checkpoint()) == inside_b
 }
 
 test "after resuming in a long run of zeros, some of it has to come before an unchanged file" {
