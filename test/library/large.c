@@ -4,9 +4,9 @@
 #include <stdlib.h>
 #include <string.h>
 #include <time.h>
-#include "chunker.h"
+#include "helpers.h"
 
-enum { KIB = 1024, MIB = 1024 * KIB, PATTERN_SIZE = 32 * MIB };
+enum { PATTERN_SIZE = 32 * MIB };
 #define GIB ((int64_t)1024 * MIB)
 
 // A stream repeats this pattern. It's stored twice, so that a piece or a push can cross its end.
@@ -32,12 +32,6 @@ static uint8_t zero(uint64_t offset) { (void)offset; return 0; }
 static uint8_t sparse(uint64_t offset) { return mix(offset / 10000) % 2 ? noise(offset) : 0; }
 static uint8_t short_runs(uint64_t offset) { return offset % 16000 == 0; }
 
-static void expect(bool is_true, const char *what) {
-  if (is_true) return;
-  fprintf(stderr, "FAILED: %s\n", what);
-  exit(1);
-}
-
 static int64_t min(int64_t a, int64_t b) { return a < b ? a : b; }
 
 static void check_piece(const chunker_Chunker *chunker, chunker_Piece piece) {
@@ -45,7 +39,7 @@ static void check_piece(const chunker_Chunker *chunker, chunker_Piece piece) {
   if (piece.kind == chunker_Kind_data) {
     chunker_Bytes bytes = chunker_Chunker_piece_bytes(chunker);
     expect(piece.size >= 1 && piece.size <= chunker_default_settings().max_size, "a data piece fits");
-    expect((int64_t)bytes.size == piece.size && !memcmp(bytes.data, original, bytes.size), "its bytes are the input's");
+    expect((int64_t)bytes.size == piece.size && !memcmp(bytes.data, original, bytes.size), "a piece has the input's bytes");
   } else {
     size_t size = (size_t)min(piece.size, PATTERN_SIZE);
     expect(original[0] == 0 && !memcmp(original, original + 1, size - 1), "a run of zeros is all zeros");
@@ -62,19 +56,14 @@ static void restart(chunker_Chunker *chunker) {
 
 // Returns a hash of all the cuts. A thorough run also checks each piece, and is interrupted often.
 static uint64_t run(Stream stream, int64_t push_size, bool is_thorough) {
-  chunker_Settings settings = chunker_default_settings();
-  chunker_ChunkerOrSettingsProblem made = chunker_Chunker_new(&settings);
-  expect(made.kind == chunker_ChunkerOrSettingsProblem_ok, "the default settings are accepted");
-  chunker_Chunker chunker = made.ok;
-
+  chunker_Chunker chunker = new_chunker(chunker_default_settings());
   uint64_t hash = 0;
   int64_t covered = 0, interruption = 50 * MIB, offset;
   do {
     offset = chunker_Chunker_push_offset(&chunker);
     int64_t size = min(min(push_size, stream.size - offset), stream.file_size - offset % stream.file_size);
     if (offset % stream.file_size == 0) chunker_Chunker_begin_file(&chunker);
-    chunker_Bytes bytes = {pattern + offset % PATTERN_SIZE, (size_t)size};
-    expect(chunker_Chunker_push(&chunker, bytes).kind == chunker_NothingOrPushProblem_ok, "a push is accepted");
+    push(&chunker, pattern + offset % PATTERN_SIZE, (size_t)size);
     if (offset == stream.size) chunker_Chunker_finish(&chunker);
 
     chunker_PieceOrNone next;

@@ -3,23 +3,14 @@
 #include <stdio.h>
 #include <stdlib.h>
 #include <string.h>
-#include "chunker.h"
+#include "helpers.h"
 
-enum { KIB = 1024, MIB = 1024 * KIB, LARGEST_PUSH = 8 * MIB };
+enum { LARGEST_PUSH = 8 * MIB };
 
 // Each block begins with its size.
 typedef union { size_t size; max_align_t alignment; } Header;
 
 static size_t held, most_held;
-
-// Everything is run both with and without calls of `end_file`.
-static bool says_files_end;
-
-static void expect(bool is_true, const char *what) {
-  if (is_true) return;
-  fprintf(stderr, "FAILED: %s\n", what);
-  exit(1);
-}
 
 static void *resize(void *block, size_t size) {
   Header *header = block ? (Header *)block - 1 : NULL;
@@ -41,6 +32,9 @@ static void release(void *block) {
   free(header);
 }
 
+// Everything is run both ways.
+typedef enum { WITHOUT_END_FILE, WITH_END_FILE } FileEnds;
+
 typedef struct {
   const char *name;
   const uint8_t *bytes;  // The stream repeats these LARGEST_PUSH bytes.
@@ -49,23 +43,19 @@ typedef struct {
   chunker_Settings settings;
 } Backup;
 
-static void run(Backup backup) {
+static void check_backup(Backup backup, FileEnds file_ends) {
   most_held = 0;
-  chunker_ChunkerOrSettingsProblem made = chunker_Chunker_new(&backup.settings);
-  expect(made.kind == chunker_ChunkerOrSettingsProblem_ok, "the settings are accepted");
-  chunker_Chunker *chunker = &made.ok;
-
+  chunker_Chunker chunker = new_chunker(backup.settings);
   for (size_t offset = 0; offset < backup.size; offset += backup.push_size) {
-    if (offset % backup.file_size == 0) chunker_Chunker_begin_file(chunker);
-    chunker_Bytes bytes = {backup.bytes + offset % LARGEST_PUSH, backup.push_size};
-    expect(chunker_Chunker_push(chunker, bytes).kind == chunker_NothingOrPushProblem_ok, "a push is accepted");
-    if (says_files_end && (offset + backup.push_size) % backup.file_size == 0) chunker_Chunker_end_file(chunker);
-    while (chunker_Chunker_next(chunker).is_some) {}
+    if (offset % backup.file_size == 0) chunker_Chunker_begin_file(&chunker);
+    push(&chunker, backup.bytes + offset % LARGEST_PUSH, backup.push_size);
+    if (file_ends == WITH_END_FILE && (offset + backup.push_size) % backup.file_size == 0) chunker_Chunker_end_file(&chunker);
+    collect(&chunker);
   }
 
-  chunker_Chunker_finish(chunker);
-  while (chunker_Chunker_next(chunker).is_some) {}
-  chunker_drop_Chunker(chunker);
+  chunker_Chunker_finish(&chunker);
+  collect(&chunker);
+  chunker_drop_Chunker(&chunker);
 
   size_t kept_bytes = 2 * ((size_t)backup.settings.max_size + backup.settings.min_zero_run) + backup.push_size;
   size_t kept_files = kept_bytes / backup.file_size + 1;
@@ -76,58 +66,54 @@ static void run(Backup backup) {
   expect(held == 0, "dropping the chunker frees all of it");
 }
 
-// Returns the total size of the pieces that were ready.
-static int64_t collect(chunker_Chunker *chunker) {
-  int64_t size = 0;
-  chunker_PieceOrNone next;
-  while ((next = chunker_Chunker_next(chunker)).is_some) size += next.value.size;
-  return size;
-}
+// A stream that's given without being read.
+typedef struct {
+  enum { HOLES, UNCHANGED_FILES } parts;
+  bool has_bytes;  // Whether a byte is pushed after every other part.
+  FileEnds file_ends;
+} Unread;
 
-// Gives `count` holes or unchanged files of one length, with a byte after every other one if asked.
-// Returns the most memory that was held.
-static size_t run_unread(bool is_hole, int64_t length, int count, bool has_bytes, bool is_collecting) {
+typedef enum { COLLECT_AFTER_EACH_CALL, COLLECT_AT_THE_END } Collecting;
+
+// Gives `count` parts of one length, and returns the most memory that was held.
+static size_t run_unread(Unread stream, int count, int64_t length, Collecting collecting) {
   most_held = 0;
-  chunker_Settings settings = chunker_default_settings();
-  chunker_ChunkerOrSettingsProblem made = chunker_Chunker_new(&settings);
-  expect(made.kind == chunker_ChunkerOrSettingsProblem_ok, "the settings are accepted");
-  chunker_Chunker *chunker = &made.ok;
-
+  chunker_Chunker chunker = new_chunker(chunker_default_settings());
   int64_t covered = 0;
   for (int i = 0; i < count; i++) {
-    if (i % 3 == 0) chunker_Chunker_begin_file(chunker);
-    if (is_hole) {
-      expect(chunker_Chunker_push_hole(chunker, length).kind == chunker_NothingOrHoleProblem_ok, "a hole is accepted");
+    if (i % 3 == 0) chunker_Chunker_begin_file(&chunker);
+    if (stream.parts == HOLES) {
+      expect(chunker_Chunker_push_hole(&chunker, length).kind == chunker_NothingOrHoleProblem_ok, "a hole is accepted");
     } else {
-      expect(chunker_Chunker_pass_over_file(chunker, length).kind == chunker_NothingOrPassOverProblem_ok, "a file is accepted");
+      expect(chunker_Chunker_pass_over_file(&chunker, length).kind == chunker_NothingOrPassOverProblem_ok, "a file is accepted");
     }
-    if (says_files_end) chunker_Chunker_end_file(chunker);
-    if (is_collecting) covered += collect(chunker);
-    if (!has_bytes || i % 2 == 0) continue;
-    chunker_Bytes byte = {(const uint8_t *)"x", 1};
-    expect(chunker_Chunker_push(chunker, byte).kind == chunker_NothingOrPushProblem_ok, "a push is accepted");
-    if (is_collecting) covered += collect(chunker);
+    if (stream.file_ends == WITH_END_FILE) chunker_Chunker_end_file(&chunker);
+    if (collecting == COLLECT_AFTER_EACH_CALL) covered += collect(&chunker).size;
+    if (!stream.has_bytes || i % 2 == 0) continue;
+    push(&chunker, "x", 1);
+    if (collecting == COLLECT_AFTER_EACH_CALL) covered += collect(&chunker).size;
   }
 
-  chunker_Chunker_finish(chunker);
-  covered += collect(chunker);
-  expect(covered == length * count + (has_bytes ? count / 2 : 0), "the pieces cover the stream");
-  chunker_drop_Chunker(chunker);
+  chunker_Chunker_finish(&chunker);
+  covered += collect(&chunker).size;
+  expect(covered == length * count + (stream.has_bytes ? count / 2 : 0), "the pieces cover the stream");
+  chunker_drop_Chunker(&chunker);
   expect(held == 0, "dropping the chunker frees all of it");
   return most_held;
 }
 
-static void check_unread(bool is_hole, bool has_bytes) {
+static void check_unread(Unread stream) {
   const int64_t tebibyte = (int64_t)MIB * MIB;
-  size_t collected = run_unread(is_hole, tebibyte, 1000000, has_bytes, true);
-  size_t waiting = run_unread(is_hole, tebibyte, 1000, has_bytes, false);
-  printf("%-18s %6zu bytes, or %zu for each that waits\n", is_hole ? "holes" : "unchanged files", collected, waiting / 1000);
-  expect(collected == run_unread(is_hole, tebibyte, 1000, has_bytes, true), "more calls take no more memory");
-  expect(collected == run_unread(is_hole, MIB, 1000, has_bytes, true), "nor do longer ones");
-  expect(waiting == run_unread(is_hole, MIB, 1000, has_bytes, false), "even if they wait to be collected");
+  size_t collected = run_unread(stream, 1000000, tebibyte, COLLECT_AFTER_EACH_CALL);
+  size_t waiting = run_unread(stream, 1000, tebibyte, COLLECT_AT_THE_END);
+  const char *name = stream.parts == HOLES ? "holes" : "unchanged files";
+  printf("%-18s %6zu bytes, or %zu for each that waits\n", name, collected, waiting / 1000);
+  expect(collected == run_unread(stream, 1000, tebibyte, COLLECT_AFTER_EACH_CALL), "more calls take no more memory");
+  expect(collected == run_unread(stream, 1000, MIB, COLLECT_AFTER_EACH_CALL), "longer parts take no more memory");
+  expect(waiting == run_unread(stream, 1000, MIB, COLLECT_AT_THE_END), "longer parts take no more memory while they wait");
 
-  size_t kept_bytes = is_hole ? chunker_default_settings().min_zero_run + 1 : 0;
-  expect(waiting <= 2 * 1000 * (kept_bytes + 32), "each one that waits is within the limit");
+  size_t kept_bytes = stream.parts == HOLES ? chunker_default_settings().min_zero_run + 1 : 0;
+  expect(waiting <= 2 * 1000 * (kept_bytes + 32), "each part that waits is within the limit");
 }
 
 int main(void) {
@@ -155,12 +141,11 @@ int main(void) {
     {"8 MiB pieces", noise, 256 * MIB, 128 * KIB, SIZE_MAX, large},
   };
 
-  for (int round = 0; round < 2; round++) {
-    says_files_end = round == 1;
-    for (size_t i = 0; i < sizeof backups / sizeof *backups; i++) run(backups[i]);
-
-    for (int is_hole = 0; is_hole < 2; is_hole++) {
-      for (int has_bytes = 0; has_bytes < 2; has_bytes++) check_unread(is_hole, has_bytes);
-    }
+  for (FileEnds file_ends = WITHOUT_END_FILE; file_ends <= WITH_END_FILE; file_ends++) {
+    for (size_t i = 0; i < sizeof backups / sizeof *backups; i++) check_backup(backups[i], file_ends);
+    check_unread((Unread){.parts = UNCHANGED_FILES, .has_bytes = false, .file_ends = file_ends});
+    check_unread((Unread){.parts = UNCHANGED_FILES, .has_bytes = true, .file_ends = file_ends});
+    check_unread((Unread){.parts = HOLES, .has_bytes = false, .file_ends = file_ends});
+    check_unread((Unread){.parts = HOLES, .has_bytes = true, .file_ends = file_ends});
   }
 }

@@ -1,22 +1,17 @@
-// Checks that awkward data isn't cut many times more slowly than random data is.
+// Times the built library. It checks that awkward data isn't cut many times more slowly than random
+// data is, and that calling `end_file` after each of many tiny files isn't many times slower than not.
 #include <stdio.h>
 #include <stdlib.h>
 #include <time.h>
-#include "chunker.h"
+#include "helpers.h"
 
-enum { KIB = 1024, MIB = 1024 * KIB, STREAM_SIZE = 16 * MIB, PUSH_SIZE = 128 * KIB };
+enum { STREAM_SIZE = 16 * MIB, PUSH_SIZE = 128 * KIB };
 
 // A stream may take this many times as long as random data does with the default sizes. Each of its
 // pieces counts as PIECE_COST more bytes.
 enum { SLOWEST = 20, PIECE_COST = 100 };
 
 static uint8_t stream[STREAM_SIZE];
-
-static void expect(bool is_true, const char *what) {
-  if (is_true) return;
-  fprintf(stderr, "FAILED: %s\n", what);
-  exit(1);
-}
 
 // Returns a random byte that isn't zero.
 static uint8_t random_byte(void) {
@@ -27,19 +22,16 @@ static uint8_t random_byte(void) {
 
 // Cuts the front of the stream, and returns the number of pieces.
 static size_t cut(chunker_Settings settings, size_t size) {
-  chunker_ChunkerOrSettingsProblem made = chunker_Chunker_new(&settings);
-  expect(made.kind == chunker_ChunkerOrSettingsProblem_ok, "the settings are accepted");
-
+  chunker_Chunker chunker = new_chunker(settings);
   size_t count = 0;
   for (size_t at = 0; at < size; at += PUSH_SIZE) {
     bool is_last = size - at <= PUSH_SIZE;
-    chunker_Bytes bytes = {stream + at, is_last ? size - at : PUSH_SIZE};
-    expect(chunker_Chunker_push(&made.ok, bytes).kind == chunker_NothingOrPushProblem_ok, "a push is accepted");
-    if (is_last) chunker_Chunker_finish(&made.ok);
-    while (chunker_Chunker_next(&made.ok).is_some) count++;
+    push(&chunker, stream + at, is_last ? size - at : PUSH_SIZE);
+    if (is_last) chunker_Chunker_finish(&chunker);
+    count += collect(&chunker).count;
   }
 
-  chunker_drop_Chunker(&made.ok);
+  chunker_drop_Chunker(&chunker);
   return count;
 }
 
@@ -76,21 +68,18 @@ static void repeat_a_mark(chunker_Settings settings) {
 
 // Returns the processor's time to cut files of one size, saying where each begins or where it ends.
 static double time_for_files(size_t file_size, bool says_files_end) {
-  chunker_Settings settings = chunker_default_settings();
   double best = 0;
   for (int i = 0; i < 3; i++) {
     clock_t start = clock();
-    chunker_ChunkerOrSettingsProblem made = chunker_Chunker_new(&settings);
-    expect(made.kind == chunker_ChunkerOrSettingsProblem_ok, "the settings are accepted");
+    chunker_Chunker chunker = new_chunker(chunker_default_settings());
     for (size_t at = 0; at + file_size <= 4 * MIB; at += file_size) {
-      if (!says_files_end) chunker_Chunker_begin_file(&made.ok);
-      chunker_Bytes bytes = {stream + at, file_size};
-      expect(chunker_Chunker_push(&made.ok, bytes).kind == chunker_NothingOrPushProblem_ok, "a push is accepted");
-      if (says_files_end) chunker_Chunker_end_file(&made.ok);
-      while (chunker_Chunker_next(&made.ok).is_some) {}
+      if (!says_files_end) chunker_Chunker_begin_file(&chunker);
+      push(&chunker, stream + at, file_size);
+      if (says_files_end) chunker_Chunker_end_file(&chunker);
+      collect(&chunker);
     }
 
-    chunker_drop_Chunker(&made.ok);
+    chunker_drop_Chunker(&chunker);
     double time = (double)(clock() - start);
     if (i == 0 || time < best) best = time;
   }
