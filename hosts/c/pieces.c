@@ -4,7 +4,7 @@
 //
 // Each line has a piece's kind, offset, size and fingerprint, and then a checkpoint. Given that
 // checkpoint and the same list of names, this prints the lines that came after it, whatever has
-// happened since to the files that it had finished. A file that's marked `--unchanged` is one
+// happened since to the files that it had finished. A file that's flagged `--unchanged` is one
 // line, and isn't read, unless it's tiny, isn't a regular file or is the one that's resumed inside.
 // Nor are the holes of any file, if the system can say where they are. A file's lines are written
 // out before the next name is touched, unless it's tiny and its group may still grow. It stops
@@ -26,19 +26,30 @@
 
 // Where the next byte is: in which file of the list, counting from 0, and after how many of its
 // bytes. The stream's offset can't say that, since the files before it may change in size.
-typedef struct { int64_t file, bytes; } Place;
+typedef struct { int64_t index, bytes; } Place;
 
+// One of the list of files to back up.
 typedef struct {
   const char *path;
   bool is_unchanged;
-  // Its size as it was given to the chunker, or INT64_MAX until its end has been seen.
+  // Its size as it was given to the chunker, which isn't known until its end has been seen.
+  bool is_size_known;
   int64_t size;
-} File;
+} Entry;
+
+typedef struct {
+  FILE *handle;
+  const char *path;
+  // What the system said of it when it was opened, and when it was last asked.
+  struct stat first_status, status;
+} OpenFile;
+
+typedef struct { int64_t start, end; } Hole;
 
 typedef struct {
   chunker_Chunker chunker;
-  File *files;
-  int file_count;
+  Entry *entries;
+  int entry_count;
   // The place after the latest piece. The reading is ahead of it, perhaps by many files.
   Place place;
   bool has_changed_file;
@@ -47,13 +58,16 @@ typedef struct {
 // A checkpoint that's printed is the library's, and then three little-endian numbers: the two of a
 // Place, and a fingerprint of all the rest, which any one changed byte alters.
 enum {
-  FILE_AT = chunker_checkpoint_size,
-  BYTES_AT = FILE_AT + 8,
+  INDEX_AT = chunker_checkpoint_size,
+  BYTES_AT = INDEX_AT + 8,
   CHECK_AT = BYTES_AT + 8,
   SAVED_SIZE = CHECK_AT + 8,
 };
 
 enum { PUSH_SIZE = 128 * 1024 };
+
+// The system refuses a read at this offset, where it would otherwise report the file's end.
+static const int64_t MAX_FILE_SIZE = INT64_MAX;
 
 // Call this after each use of stdout. A write that fails drops bytes, and nothing may follow the gap.
 static void check_output(void) {
@@ -99,7 +113,7 @@ static void print_checkpoint(const Backup *backup) {
   uint8_t saved[SAVED_SIZE];
   chunker_U8Array42 checkpoint = chunker_Chunker_checkpoint(&backup->chunker);
   memcpy(saved, checkpoint.data, chunker_checkpoint_size);
-  store_number(saved + FILE_AT, backup->place.file);
+  store_number(saved + INDEX_AT, backup->place.index);
   store_number(saved + BYTES_AT, backup->place.bytes);
   store_number(saved + CHECK_AT, fingerprint((chunker_Bytes){saved, CHECK_AT}));
 
@@ -117,8 +131,10 @@ static void print_checkpoint(const Backup *backup) {
 static void pass_piece(Backup *backup, chunker_Piece piece) {
   Place *place = &backup->place;
   place->bytes += piece.size;
-  while (place->bytes > 0 && place->bytes >= backup->files[place->file].size) {
-    place->bytes -= backup->files[place->file++].size;
+  while (place->bytes > 0) {
+    const Entry *entry = &backup->entries[place->index];
+    if (!entry->is_size_known || place->bytes < entry->size) break;
+    *place = (Place){place->index + 1, place->bytes - entry->size};
   }
 }
 
@@ -142,83 +158,98 @@ static void print_ready_pieces(Backup *backup) {
   }
 }
 
-static struct stat status_of(FILE *file, const char *path) {
-  struct stat status;
-  if (fstat(fileno(file), &status) != 0) die(path, strerror(errno));
-  return status;
+static void update_status(OpenFile *file) {
+  if (fstat(fileno(file->handle), &file->status) != 0) die(file->path, strerror(errno));
+}
+
+static void open_file(OpenFile *file, const char *path) {
+  file->path = path;
+  file->handle = fopen(path, "rb");
+  if (!file->handle) die(path, strerror(errno));
+  update_status(file);
+  file->first_status = file->status;
 }
 
 // Whether a regular file's size or modification time differs from when it was opened.
-static bool has_changed(FILE *file, const char *path, struct stat opened) {
-  if (!S_ISREG(opened.st_mode)) return false;
-  struct stat now = status_of(file, path);
-  return now.st_size != opened.st_size || now.st_mtim.tv_sec != opened.st_mtim.tv_sec ||
-         now.st_mtim.tv_nsec != opened.st_mtim.tv_nsec;
+static bool has_changed(OpenFile *file) {
+  const struct stat *first = &file->first_status, *now = &file->status;
+  if (!S_ISREG(first->st_mode)) return false;
+  update_status(file);
+  return now->st_size != first->st_size || now->st_mtim.tv_sec != first->st_mtim.tv_sec ||
+         now->st_mtim.tv_nsec != first->st_mtim.tv_nsec;
 }
 
 // Reads at most `limit` bytes, which last until the next call.
-static chunker_Bytes read_block(FILE *file, int64_t limit) {
+static chunker_Bytes read_block(OpenFile *file, int64_t limit) {
   static uint8_t block[PUSH_SIZE];
-  return (chunker_Bytes){block, fread(block, 1, limit < PUSH_SIZE ? limit : PUSH_SIZE, file)};
+  return (chunker_Bytes){block, fread(block, 1, limit < PUSH_SIZE ? limit : PUSH_SIZE, file->handle)};
+}
+
+// A read that fails looks like the file's end, so call this once the reading has stopped.
+static void check_reads(const OpenFile *file) {
+  if (ferror(file->handle)) die(file->path, strerror(errno));
+}
+
+static void seek_to(OpenFile *file, int64_t offset) {
+  if (fseeko(file->handle, offset, SEEK_SET) != 0) die(file->path, strerror(errno));
 }
 
 // Moves past the first `count` bytes of a file, and refuses one that has no byte after them.
 // A pipe, a device or a file that the system makes up may report any size, so that's only a hint.
-static void skip_bytes(FILE *file, const char *path, struct stat status, int64_t count) {
+static void skip_bytes(OpenFile *file, int64_t count) {
+  FILE *handle = file->handle;
+
   // Seek as far as the size allows, if there really is a byte there.
-  int64_t skipped = 0, guess = count < status.st_size ? count : status.st_size;
-  if (guess > 0 && fseeko(file, guess - 1, SEEK_SET) == 0) {
-    if (getc(file) != EOF) skipped = guess;
-    else if (fseeko(file, 0, SEEK_SET) != 0) die(path, strerror(errno));
+  int64_t skipped = 0, guess = count < file->status.st_size ? count : file->status.st_size;
+  if (guess > 0 && fseeko(handle, guess - 1, SEEK_SET) == 0) {
+    if (getc(handle) != EOF) skipped = guess;
+    else seek_to(file, 0);
   }
 
-  while (skipped < count && !feof(file) && !ferror(file)) skipped += read_block(file, count - skipped).size;
-  int byte = skipped == count ? getc(file) : EOF;
-  if (ferror(file)) die(path, strerror(errno));
-  if (byte == EOF) die(path, "it no longer has a byte at the checkpoint's place");
-  ungetc(byte, file);
+  while (skipped < count && !feof(handle) && !ferror(handle)) skipped += read_block(file, count - skipped).size;
+  int byte = skipped == count ? getc(handle) : EOF;
+  check_reads(file);
+  if (byte == EOF) die(file->path, "it no longer has a byte at the checkpoint's place");
+  ungetc(byte, handle);
 }
 
-typedef struct { int64_t start, end; } Hole;
-
-// Returns a file's first hole from `from` on. If the system knows of none, it's one that no file reaches.
-static Hole find_hole(FILE *file, const char *path, struct stat status, int64_t from) {
-  const Hole no_hole = {INT64_MAX, INT64_MAX};
+// Finds a file's first hole from `from` on, going by its latest status. Returns false if the system
+// knows of none.
+static bool find_hole(const OpenFile *file, int64_t from, Hole *hole) {
 #ifdef SEEK_HOLE
-  int fd = fileno(file);
-  if (!S_ISREG(status.st_mode) || from >= status.st_size) return no_hole;
+  int64_t size = file->status.st_size;
+  if (!S_ISREG(file->status.st_mode) || from >= size) return false;
 
   // It takes longer to ask than to read a small file that's all on the disk. A large one may have
   // room set aside that was never written, and that counts as a hole.
-  if (status.st_size <= PUSH_SIZE && status.st_size <= 512 * status.st_blocks) return no_hole;
+  if (size <= PUSH_SIZE && size <= 512 * file->status.st_blocks) return false;
 
-  // Asking moves the descriptor, which `file` expects to find where it left it.
+  // Asking moves the descriptor, which the handle expects to find where it left it.
+  int fd = fileno(file->handle);
   off_t position = lseek(fd, 0, SEEK_CUR);
-  Hole hole = {.start = lseek(fd, from, SEEK_HOLE)};
-  if (position < 0 || hole.start < 0) return no_hole;
-  if (hole.start < status.st_size) hole.end = lseek(fd, hole.start, SEEK_DATA);
+  *hole = (Hole){.start = lseek(fd, from, SEEK_HOLE)};
+  if (position < 0 || hole->start < 0) return false;
+  if (hole->start < size) hole->end = lseek(fd, hole->start, SEEK_DATA);
 
   // A hole with no data after it goes on to the file's size, if there really is a byte there.
   uint8_t last;
-  if (hole.end < 0 && errno == ENXIO && pread(fd, &last, 1, status.st_size - 1) == 1 && last == 0) {
-    hole.end = status.st_size;
-  }
+  if (hole->end < 0 && errno == ENXIO && pread(fd, &last, 1, size - 1) == 1 && last == 0) hole->end = size;
 
-  if (lseek(fd, position, SEEK_SET) < 0) die(path, strerror(errno));
-  if (from <= hole.start && hole.start < hole.end) return hole;
+  if (lseek(fd, position, SEEK_SET) < 0) die(file->path, strerror(errno));
+  return from <= hole->start && hole->start < hole->end;
 #else
-  (void)file, (void)path, (void)status, (void)from;
+  (void)file, (void)from, (void)hole;
+  return false;
 #endif
-  return no_hole;
 }
 
 // Pushes the next `count` bytes of a file. Returns false if it ends first.
-static bool push_bytes(Backup *backup, FILE *file, const char *path, int64_t count) {
+static bool push_bytes(Backup *backup, OpenFile *file, int64_t count) {
   while (count > 0) {
     chunker_Bytes block = read_block(file, count);
     if (block.size == 0) return false;
     if (chunker_Chunker_push(&backup->chunker, block).kind != chunker_NothingOrPushProblem_ok) {
-      die(path, "the stream is too long");
+      die(file->path, "the stream is too long");
     }
     print_ready_pieces(backup);
     count -= block.size;
@@ -226,55 +257,72 @@ static bool push_bytes(Backup *backup, FILE *file, const char *path, int64_t cou
   return true;
 }
 
-// Pushes a file from this place to its end.
-static void push_file(Backup *backup, Place from) {
-  chunker_Chunker *chunker = &backup->chunker;
-  const char *path = backup->files[from.file].path;
-  FILE *file = fopen(path, "rb");
-  if (!file) die(path, strerror(errno));
-  struct stat opened = status_of(file, path);
-
-  if (from.bytes > 0) skip_bytes(file, path, opened, from.bytes);
-  int64_t file_start = chunker_Chunker_push_offset(chunker) - from.bytes;
-  backup->files[from.file].size = INT64_MAX;
-  chunker_Chunker_begin_file(chunker);
-  for (int64_t at = from.bytes; at < INT64_MAX;) {
-    Hole hole = find_hole(file, path, at == from.bytes ? opened : status_of(file, path), at);
-    if (!push_bytes(backup, file, path, hole.start - at)) break;
-    if (chunker_Chunker_push_hole(chunker, hole.end - hole.start).kind != chunker_NothingOrHoleProblem_ok) {
-      die(path, "the stream is too long");
-    }
-    print_ready_pieces(backup);
-    at = hole.end;
-    if (fseeko(file, at, SEEK_SET) != 0) die(path, strerror(errno));
+// Gives the hole that the reading has reached, and moves past it.
+static void push_hole(Backup *backup, OpenFile *file, Hole hole) {
+  if (chunker_Chunker_push_hole(&backup->chunker, hole.end - hole.start).kind != chunker_NothingOrHoleProblem_ok) {
+    die(file->path, "the stream is too long");
   }
+  print_ready_pieces(backup);
+  seek_to(file, hole.end);
+}
 
-  if (ferror(file)) die(path, strerror(errno));
+// Gives a file's bytes and holes from `at`, which the reading has reached, to its end.
+static void push_rest(Backup *backup, OpenFile *file, int64_t at) {
+  Hole hole;
+  while (find_hole(file, at, &hole)) {
+    if (!push_bytes(backup, file, hole.start - at)) return;
+    push_hole(backup, file, hole);
+    at = hole.end;
 
-  // The piece with the file's last byte waits for `end_file`, so its line comes after this.
-  if (has_changed(file, path, opened)) {
-    report(path, "it changed while it was read");
+    // The file may have changed size by now. For the first search, it had only just been opened, so
+    // a file with no holes is spared this call.
+    update_status(file);
+  }
+  push_bytes(backup, file, MAX_FILE_SIZE - at);
+}
+
+// Closes a file, and reports it if reading it failed or it has changed. The piece with its last byte
+// waits for `end_file`, so that line comes after the report.
+static void close_file(Backup *backup, OpenFile *file) {
+  check_reads(file);
+  if (has_changed(file)) {
+    report(file->path, "it changed while it was read");
     backup->has_changed_file = true;
   }
+  fclose(file->handle);
+}
 
-  fclose(file);
-  backup->files[from.file].size = chunker_Chunker_push_offset(chunker) - file_start;
+static void record_size(Entry *entry, int64_t size) {
+  entry->is_size_known = true;
+  entry->size = size;
+}
+
+// Reads a file, apart from the bytes before `from`, which an earlier run has dealt with.
+static void read_file(Backup *backup, Entry *entry, int64_t from) {
+  int64_t file_start = chunker_Chunker_push_offset(&backup->chunker) - from;
+  OpenFile file;
+  open_file(&file, entry->path);
+  if (from > 0) skip_bytes(&file, from);
+  chunker_Chunker_begin_file(&backup->chunker);
+  push_rest(backup, &file, from);
+  close_file(backup, &file);
+  record_size(entry, chunker_Chunker_push_offset(&backup->chunker) - file_start);
 }
 
 // Gives a whole file by its size, without opening it. Returns false if it has to be read after all.
-static bool pass_over_file(Backup *backup, File *file) {
+static bool pass_over_file(Backup *backup, Entry *entry) {
   struct stat status;
-  if (stat(file->path, &status) != 0) die(file->path, strerror(errno));
+  if (stat(entry->path, &status) != 0) die(entry->path, strerror(errno));
   if (!S_ISREG(status.st_mode)) return false;
 
   // The library knows what's tiny with this stream's settings.
   chunker_NothingOrPassOverProblem passed = chunker_Chunker_pass_over_file(&backup->chunker, status.st_size);
   if (passed.kind != chunker_NothingOrPassOverProblem_ok) {
-    if (passed.failed == chunker_PassOverProblem_too_long) die(file->path, "the stream is too long");
+    if (passed.failed == chunker_PassOverProblem_too_long) die(entry->path, "the stream is too long");
     return false;
   }
 
-  file->size = status.st_size;
+  record_size(entry, status.st_size);
   print_ready_pieces(backup);
   return true;
 }
@@ -311,25 +359,25 @@ static void resume(Backup *backup, const char *hex) {
   }
   backup->chunker = made.ok;
 
-  uint64_t file = load_number(saved + FILE_AT), bytes = load_number(saved + BYTES_AT);
+  uint64_t index = load_number(saved + INDEX_AT), bytes = load_number(saved + BYTES_AT);
   if (bytes > (uint64_t)chunker_Chunker_push_offset(&backup->chunker)) die("the checkpoint", "it is damaged");
 
   // The place is just past the list if the piece ended the last file.
-  uint64_t count = backup->file_count;
-  if (bytes > 0 ? file >= count : file > count) die("the files", "there are too few for the checkpoint");
-  backup->place = (Place){file, bytes};
+  uint64_t count = backup->entry_count;
+  if (bytes > 0 ? index >= count : index > count) die("the files", "there are too few for the checkpoint");
+  backup->place = (Place){index, bytes};
 }
 
-// Lists the files that the arguments name. Returns false if a mark has no name after it.
+// Lists the files that the arguments name. Returns false if an `--unchanged` has no name after it.
 static bool list_files(Backup *backup, char **args, int count) {
-  bool is_marked = false;
+  bool follows_flag = false;
   for (int i = 0; i < count; i++) {
-    bool is_mark = strcmp(args[i], "--unchanged") == 0;
-    if (is_mark && is_marked) return false;
-    if (!is_mark) backup->files[backup->file_count++] = (File){.path = args[i], .is_unchanged = is_marked};
-    is_marked = is_mark;
+    bool is_flag = strcmp(args[i], "--unchanged") == 0;
+    if (is_flag && follows_flag) return false;
+    if (!is_flag) backup->entries[backup->entry_count++] = (Entry){.path = args[i], .is_unchanged = follows_flag};
+    follows_flag = is_flag;
   }
-  return !is_marked;
+  return !follows_flag;
 }
 
 int main(int argc, char **argv) {
@@ -339,11 +387,11 @@ int main(int argc, char **argv) {
 
   bool is_resuming = argc > 1 && strcmp(argv[1], "--resume") == 0;
   int first_file = is_resuming ? 3 : 1;
-  Backup backup = {.files = calloc(argc, sizeof *backup.files)};
-  if (!backup.files) die("the files", strerror(errno));
+  Backup backup = {.entries = calloc(argc, sizeof *backup.entries)};
+  if (!backup.entries) die("the files", strerror(errno));
   if (first_file >= argc || !list_files(&backup, argv + first_file, argc - first_file)) {
     fputs("usage: pieces [--resume CHECKPOINT] [--unchanged] FILE [[--unchanged] FILE]...\n", stderr);
-    free(backup.files);
+    free(backup.entries);
     return 2;
   }
 
@@ -351,17 +399,17 @@ int main(int argc, char **argv) {
   else start(&backup);
 
   // The files before the place are finished, and aren't even opened.
-  for (Place from = backup.place; from.file < backup.file_count; from = (Place){from.file + 1, 0}) {
-    File *file = &backup.files[from.file];
-    bool is_passed_over = file->is_unchanged && from.bytes == 0 && pass_over_file(&backup, file);
-    if (!is_passed_over) push_file(&backup, from);
+  for (Place from = backup.place; from.index < backup.entry_count; from = (Place){from.index + 1, 0}) {
+    Entry *entry = &backup.entries[from.index];
+    bool is_passed_over = entry->is_unchanged && from.bytes == 0 && pass_over_file(&backup, entry);
+    if (!is_passed_over) read_file(&backup, entry, from.bytes);
     end_file(&backup);
   }
 
   chunker_Chunker_finish(&backup.chunker);
   print_ready_pieces(&backup);
   chunker_drop_Chunker(&backup.chunker);
-  free(backup.files);
+  free(backup.entries);
   flush_output();
   return backup.has_changed_file ? 3 : 0;
 }
