@@ -5,7 +5,7 @@
 // way. What you already know needn't be read: see `push_hole` and `pass_over_file`. To get a
 // file's last pieces without waiting for the next file, see `end_file`.
 
-part laws, savings, accepted, proofs/gaps, proofs/steps, proofs/windows
+part laws, savings, accepted, terms/state, terms/streams, proofs/gaps, proofs/steps, proofs/windows
 
 must not panic
 
@@ -128,51 +128,6 @@ pub type Chunker {
   claim every pub method { @ended_offset >= old @ended_offset }
   // Only `next` changes the checkpoint.
   claim every pub method except [next] { @progress == old @progress }
-
-spec fn Piece.end(self) -> Int { @offset + @size }
-
-spec fn total_size(gaps: [Gap]) -> Int { gaps.sum(gap => gap.size) }
-
-// Whether the gaps are in order, and within these offsets.
-spec fn lie_between(gaps: [Gap], start: Int, end: Int) -> Bool {
-  (every gap in gaps { start <= gap.offset and gap.end() <= end }) and every j in 0..gaps.size {
-    every i in 0..j { gaps[i].end() <= gaps[j].offset }
-  }
-}
-
-// Puts zeros in the gaps of some bytes that begin at `offset`.
-spec fn with_gaps(bytes: [u8], offset: Int, gaps: [Gap]) -> [u8] {
-  claim result.size == bytes.size + total_size(gaps)
-
-  gap = gaps.first() else return bytes
-  before = max(min(gap.offset - offset, bytes.size), 0)
-  bytes[..before] + repeated_byte(0, gap.size) + with_gaps(bytes[before..], gap.end(), gaps[1..])
-}
-
-spec fn Chunker.gap_list(self) -> [Gap] { @gaps.into_list() }
-
-// The stream from the progress's offset on, as far as it has been given. Zeros stand in for the
-// bytes of an unchanged file.
-spec fn Chunker.ahead(self) -> [u8] { with_gaps(@pending(), @progress.offset, @gap_list()) }
-
-// The bytes that have been given, and aren't in any piece that has been returned.
-spec fn Chunker.owed(self) -> [u8] { repeated_byte(0, @progress.zero_count) + @ahead() }
-
-// Where those begin in the stream.
-spec fn Chunker.owed_offset(self) -> Int { @progress.offset - @progress.zero_count }
-
-// The unchanged files among them.
-spec fn Chunker.owed_files(self) -> [Gap] { @gap_list().filter(gap => gap.kind is :unchanged) }
-
-// The most that a chunker holds back before it chooses a cut.
-spec fn Chunker.hold_limit(self) -> Int {
-  @progress.settings.max_size + @progress.settings.min_zero_run
-}
-
-// Whether every piece that's ready has been collected.
-spec fn Chunker.is_collected(self) -> Bool {
-  @piece_bytes().is_empty() and @pending().size < @hold_limit() and @gaps.size <= 1
-}
 
 export fn default_settings() -> Settings { Settings {} }
 
@@ -442,12 +397,6 @@ export fn Chunker.next(edit self) -> Piece? {
 // didn't return one. They're borrowed from the chunker, so use them before any call that changes
 // it.
 export fn Chunker.piece_bytes(self) -> [u8] { @buffer[@piece_start..@pending_start] }
-
-// The bytes that a client rebuilds from what `next` has just returned.
-spec fn Chunker.contents(self, piece: Piece?) -> [u8] {
-  returned = piece else return []
-  if returned.kind is :data { @piece_bytes() } else { repeated_byte(0, returned.size) }
-}
 
 fn Chunker.pending(self) -> [u8] { @buffer[@pending_start..] }
 

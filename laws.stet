@@ -7,55 +7,9 @@
 // that a new chunker follows any stream, that each call keeps it so, and that while it does, `next`
 // only returns that stream's pieces, or a whole file that was passed over. A stream doesn't say
 // which of its zeros were given as holes, or which of its files were passed over, so no cut depends
-// on that.
+// on that. These words, and the others that the laws use, are defined in terms/.
 
 part of chunker
-
-// A whole stream, as only the client knows it.
-pub data Stream { bytes: [u8], file_starts: [Int] }
-  where every j in 0..file_starts.size {
-    every i in 0..j { file_starts[i] < file_starts[j] }
-  }
-
-fn Stream.is_boundary(self, offset: Int) -> Bool {
-  offset == 0 or offset == @bytes.size or @file_starts.has(offset)
-}
-
-fn Stream.starts_between(self, low: Int, high: Int) -> List<Int> {
-  @file_starts.filter(start => low < start < high)
-}
-
-fn Stream.cut_at(self, settings: ValidSettings, offset: Int) -> cuts.Cut {
-  require 0 <= offset < @bytes.size
-
-  bytes = @bytes[offset..].first_items(cuts.window_size(settings))
-  file_starts = @starts_between(offset, offset + bytes.size)
-  cuts.first_cut(settings, Window {
-    offset,
-    bytes,
-    is_file_start: @is_boundary(offset),
-    file_starts,
-  })
-}
-
-// Whether a long run of zeros begins at `start`, and goes on at least to `end`.
-spec fn Stream.has_run(self, settings: ValidSettings, start: Int, end: Int) -> Bool {
-  0 <= start < end <= @bytes.size
-    and @cut_at(settings, start) is :zero_run
-    and (every at in start..end { @bytes[at] == 0 })
-    and every at in start + 1..end { not @is_boundary(at) }
-}
-
-spec fn Stream.has_piece(self, settings: ValidSettings, piece: Piece) -> Bool {
-  end = piece.offset + piece.size
-  match piece.kind {
-    :data => 0 <= piece.offset < @bytes.size
-      and @cut_at(settings, piece.offset) is :data(size)
-      and size == piece.size
-    :zeros => @has_run(settings, piece.offset, end) and (@is_boundary(end) or @bytes[end] != 0)
-    :unchanged => false  // These are the pieces of a backup that reads everything.
-  }
-}
 
 pub proof fn an_offset_has_only_one_piece(
   stream: Stream,
@@ -65,58 +19,6 @@ pub proof fn an_offset_has_only_one_piece(
 ) {
   require stream.has_piece(settings, a), stream.has_piece(settings, b), a.offset == b.offset
   claim a == b
-}
-
-// Whether this is an `unchanged` piece that stands for a whole file of the stream that isn't tiny.
-spec fn Stream.has_unchanged(self, settings: ValidSettings, piece: Piece) -> Bool {
-  piece.kind is :unchanged
-    and @has_file(piece.offset, piece.end())
-    and piece.size >= settings.tiny_file_size
-}
-
-spec fn is_in_any(files: [Gap], at: Int) -> Bool {
-  files.any(file => file.offset <= at < file.end())
-}
-
-// Whether the byte at this offset is in an unchanged file that hasn't been returned yet.
-spec fn Chunker.passes_over(self, at: Int) -> Bool { is_in_any(@owed_files(), at) }
-
-spec fn Chunker.knows_boundary(self, at: Int) -> Bool {
-  @pending_files().has(at) or @passes_over(at - 1)
-}
-
-// A hole's gap has a long run of zeros before it, which no data piece has cut into, and a zero
-// after it.
-spec fn Chunker.has_true_gap(self, stream: Stream, gap: Gap) -> Bool {
-  if gap.kind is :unchanged { return stream.has_unchanged(@progress.settings, gap) }
-  run_start = gap.offset - @progress.settings.min_zero_run
-  stream.has_zeros(run_start, gap.end() + 1)
-    and gap.end() < @push_offset()
-    and (@progress.zero_count > 0 or @progress.offset <= run_start)
-}
-
-spec fn Chunker.follows(self, stream: Stream) -> Bool {
-  offset = @progress.offset
-  end = @push_offset()
-  end <= stream.bytes.size
-    and (every at in offset..end {
-      @passes_over(at) or @ahead()[at - offset] == stream.bytes[at]
-    })
-    and (every gap in @gap_list() { @has_true_gap(stream, gap) })
-    and (every start in @pending_files() { stream.is_boundary(start) })
-    and (every at in offset + 1..end { not stream.is_boundary(at) or @knows_boundary(at) })
-    and (offset == stream.bytes.size or @progress.is_file_start == stream.is_boundary(offset))
-    and (@progress.zero_count == 0
-      or stream.has_run(@progress.settings, @owed_offset(), offset + 1))
-    and (not @is_finished or end == stream.bytes.size)
-    and stream.is_boundary(@ended_offset)
-}
-
-// Whether the client has called `begin_file`, if it has to before its next push.
-spec fn Chunker.is_ready_for_push(self, stream: Stream) -> Bool {
-  @push_offset() == @progress.offset
-    or not stream.is_boundary(@push_offset())
-    or @knows_boundary(@push_offset())
 }
 
 pub fn new_follows(settings: Settings, stream: Stream) -> Chunker {
@@ -349,55 +251,4 @@ pub proof fn a_place_has_only_one_checkpoint(one: Chunker, other: Chunker, strea
     other.progress.zero_count == 0,
     one.owed_offset() < stream.bytes.size
   claim one.checkpoint() == other.checkpoint()
-}
-
-// Once a chunker knows enough to choose a cut, more of the stream wouldn't change its choice.
-proof fn sees_the_streams_window(chunker: Chunker, stream: Stream) {
-  require chunker.follows(stream)
-
-  spec settings = chunker.progress.settings
-  claim if chunker.can_cut() and chunker.progress.zero_count == 0 {
-    cuts.first_cut(settings, chunker.window()) == stream.cut_at(settings, chunker.progress.offset)
-  }
-
-  if chunker.can_cut() and chunker.progress.zero_count == 0 {
-    window = chunker.window()
-    whole = stream.window_at(settings, window.offset)
-    end = window.offset + window.bytes.size
-    prove every at in window.offset..end { not chunker.passes_over(at) }
-    prove window.bytes == whole.bytes[..window.bytes.size]
-
-    // The two lists of file starts are in order and have the same members, so they are equal.
-    starts = whole.file_starts[..whole.file_starts.partition_point(start => start < end)]
-    prove every start in starts { window.file_starts.has(start) }
-    prove every start in window.file_starts { starts.has(start) }  // And the reverse.
-    same_members_sorted(window.file_starts, starts, (a, b) => a < b)
-    prove window.is_front_of(whole)
-
-    if window.bytes.size < whole.bytes.size and chunker.gaps.size == 0 {
-      sees_its_group(chunker, chunker.group)
-      if chunker.has_file_ended() {
-        prove whole.file_starts.has(end)
-        prove whole.end_of(starts.size) == window.bytes.size
-      }
-
-      cuts.ended_files_are_enough(settings, window, whole, chunker.ended_count())
-    } else if window.bytes.size < whole.bytes.size {
-      gap = chunker.gap_list()[0]
-      prove gap.offset == end and chunker.has_true_gap(stream, gap)
-      if gap.kind is :unchanged {
-        count = starts.size
-        prove whole.file_starts.has(end)
-        prove whole.end_of(count) == window.bytes.size
-        a_file_ends_in_the_window(stream, settings, window.offset, count + 1, gap.end())
-        prove window.ends_before_a_large_file(settings, whole)
-      } else {
-        prove window.ends_with_a_long_run(settings)
-      }
-
-      cuts.the_front_is_enough(settings, window, whole)
-    } else {
-      prove window == whole
-    }
-  }
 }

@@ -3,31 +3,10 @@
 //
 // laws.stet shows that `next` only returns pieces for which `has_piece` holds. These laws say what
 // such a piece is like, in terms of the client's own files and with no mention of checksums or
-// windows. The pieces cover the stream, so there's always one that holds a file's first byte.
+// windows. The pieces cover the stream, so there's always one that holds a file's first byte. The
+// words that the laws use are defined in terms/.
 
 part of chunker
-
-spec fn Stream.is_in_one_file(self, start: Int, end: Int) -> Bool {
-  0 <= start < end <= @bytes.size and every at in start + 1..end { not @is_boundary(at) }
-}
-
-spec fn Stream.has_file(self, start: Int, end: Int) -> Bool {
-  @is_in_one_file(start, end) and @is_boundary(start) and @is_boundary(end)
-}
-
-// Whether the byte at `offset` is in a file that isn't tiny, and that ends at `end`.
-spec fn Stream.is_in_large_file(self, settings: ValidSettings, offset: Int, end: Int) -> Bool {
-  offset < end and any start in 0..offset + 1 {
-    @has_file(start, end) and end - start >= settings.tiny_file_size
-  }
-}
-
-// What a chunker sees of a file from `offset` on.
-spec fn Stream.seen_of_file(self, settings: ValidSettings, offset: Int, end: Int) -> [u8] {
-  require 0 <= offset <= end <= @bytes.size
-
-  @bytes[offset..min(end, offset + settings.max_size + settings.min_zero_run)]
-}
 
 pub proof fn a_tiny_file_is_never_split(
   stream: Stream,
@@ -105,10 +84,6 @@ pub proof fn a_cut_depends_only_on_the_next_bytes(
   // Each cut is a function of what's seen of its file, and that's the same in both streams.
   a_cut_in_a_file(stream, settings, piece.offset, end)
   a_cut_in_a_file(other, settings, moved.offset, other_end)  // The same, for the other stream.
-}
-
-spec fn Stream.has_zeros(self, start: Int, end: Int) -> Bool {
-  @is_in_one_file(start, end) and every at in start..end { @bytes[at] == 0 }
 }
 
 pub proof fn a_long_run_comes_back_whole(

@@ -54,24 +54,3 @@ proof fn each_file_follows_a_byte(starts: [Int], offset: Int, count: Int) {
 
   if count > 0 { each_file_follows_a_byte(starts, offset, count - 1) }
 }
-
-// Whether all that a chunker has done since `before` is to count zeros within one file.
-spec fn Chunker.has_counted_zeros_since(self, before: Chunker) -> Bool {
-  moved = @progress.offset - before.progress.offset
-  moved >= 0
-    and @progress.zero_count == before.progress.zero_count + moved
-    and @progress.settings == before.progress.settings
-    and @progress.is_file_start == (moved == 0 and before.progress.is_file_start)
-    and @buffer == before.buffer
-    and @file_starts == before.file_starts
-    and @passed_files == before.passed_files
-    and @is_finished == before.is_finished
-    and @ended_offset == before.ended_offset
-    and @push_offset() == before.push_offset()
-    and before.ahead() == repeated_byte(0, moved) + @ahead()
-    and @owed_files() == before.owed_files()
-    and (every gap in @gap_list() { before.gap_list().has(gap) })
-    and (moved == 0
-      or any gap in before.gap_list() { gap.kind is :zeros and gap.end() == @progress.offset })
-    and (moved > 0 or @pending_start == before.pending_start and @gap_list() == before.gap_list())
-}

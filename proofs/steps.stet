@@ -64,25 +64,6 @@ spec fn Chunker.is_at_a_gap(self) -> Bool {
   @progress.zero_count == 0 and @gap_list().first() is some(gap) and gap.offset == @progress.offset
 }
 
-// How many of its window's files a chunker knows to have ended.
-spec fn Chunker.ended_count(self) -> Int {
-  @window().file_starts.size + if @has_file_ended() { 1 } else { 0 }
-}
-
-// Whether a chunker knows enough to choose a cut.
-spec fn Chunker.can_cut(self) -> Bool {
-  size = @before_gap().size
-  size >= cuts.window_size(@progress.settings)
-    or size > 0 and (@is_finished or @gaps.size > 0)
-    or size > 0
-      and @progress.offset < @ended_offset
-      and not @window().has_open_group(@progress.settings, @ended_count())
-}
-
-spec fn Chunker.first_cut(self) -> cuts.Cut? {
-  if @can_cut() { cuts.first_cut(@progress.settings, @window()) } else { none }
-}
-
 // A group is at the front of a chunker's pending bytes just if it's at the front of its window.
 proof fn sees_its_group(chunker: Chunker, group: Group) {
   spec (settings, offset) = (chunker.progress.settings, chunker.progress.offset)
@@ -107,46 +88,6 @@ proof fn sees_its_group(chunker: Chunker, group: Group) {
 
 spec fn Chunker.begins_with_a_run(self) -> Bool {
   @progress.zero_count > 0 or @first_cut() is :zero_run
-}
-
-// It has passed no unchanged file, and knows whether a file begins where it is now.
-spec fn Chunker.is_past_bytes_since(self, before: Chunker) -> Bool {
-  (from, to) = (before.progress.offset, @progress.offset)
-  @owed_files() == before.owed_files()
-    and @progress.is_file_start
-      == if to == from { before.progress.is_file_start } else { before.pending_files().has(to) }
-}
-
-// All that it has passed is zeros, in one file.
-spec fn Chunker.is_past_zeros_since(self, before: Chunker) -> Bool {
-  (from, to) = (before.progress.offset, @progress.offset)
-  @is_past_bytes_since(before)
-    and (every at in from..to { before.ahead()[at - from] == 0 })
-    and every start in before.pending_files() { start >= to }
-}
-
-// After those zeros comes the end of the stream or of a file, or a byte that isn't zero.
-spec fn Chunker.has_ended_a_run_since(self, before: Chunker) -> Bool {
-  (from, to) = (before.progress.offset, @progress.offset)
-  @is_past_zeros_since(before)
-    and (to == @push_offset() and @has_file_ended()
-      or before.pending_files().has(to)
-      or to < @push_offset() and before.ahead()[to - from] != 0
-      or any gap in before.gap_list() { gap.kind is :unchanged and gap.offset == to })
-}
-
-// After those zeros comes another. The last case is a hole that ends with its gap, which no real
-// one does.
-spec fn Chunker.is_in_a_run_since(self, before: Chunker) -> Bool {
-  (from, to) = (before.progress.offset, @progress.offset)
-  from < to
-    and @is_past_zeros_since(before)
-    and @owed_offset() == before.owed_offset()
-    and @gap_list().is_empty()
-    and not before.pending_files().has(to)
-    and (to < @push_offset() and before.ahead()[to - from] == 0
-      or to == @push_offset()
-        and any gap in before.gap_list() { gap.kind is :zeros and gap.end() == to })
 }
 
 proof fn a_step_follows(before: Chunker, after: Chunker, next: Piece?, stream: Stream) {

@@ -113,3 +113,54 @@ proof fn data_stops_before_a_run(
     prove zeros.is_run(rest, start - piece.offset, settings.min_zero_run)
   }
 }
+
+// Once a chunker knows enough to choose a cut, more of the stream wouldn't change its choice.
+proof fn sees_the_streams_window(chunker: Chunker, stream: Stream) {
+  require chunker.follows(stream)
+
+  spec settings = chunker.progress.settings
+  claim if chunker.can_cut() and chunker.progress.zero_count == 0 {
+    cuts.first_cut(settings, chunker.window()) == stream.cut_at(settings, chunker.progress.offset)
+  }
+
+  if chunker.can_cut() and chunker.progress.zero_count == 0 {
+    window = chunker.window()
+    whole = stream.window_at(settings, window.offset)
+    end = window.offset + window.bytes.size
+    prove every at in window.offset..end { not chunker.passes_over(at) }
+    prove window.bytes == whole.bytes[..window.bytes.size]
+
+    // The two lists of file starts are in order and have the same members, so they are equal.
+    starts = whole.file_starts[..whole.file_starts.partition_point(start => start < end)]
+    prove every start in starts { window.file_starts.has(start) }
+    prove every start in window.file_starts { starts.has(start) }  // And the reverse.
+    same_members_sorted(window.file_starts, starts, (a, b) => a < b)
+    prove window.is_front_of(whole)
+
+    if window.bytes.size < whole.bytes.size and chunker.gaps.size == 0 {
+      sees_its_group(chunker, chunker.group)
+      if chunker.has_file_ended() {
+        prove whole.file_starts.has(end)
+        prove whole.end_of(starts.size) == window.bytes.size
+      }
+
+      cuts.ended_files_are_enough(settings, window, whole, chunker.ended_count())
+    } else if window.bytes.size < whole.bytes.size {
+      gap = chunker.gap_list()[0]
+      prove gap.offset == end and chunker.has_true_gap(stream, gap)
+      if gap.kind is :unchanged {
+        count = starts.size
+        prove whole.file_starts.has(end)
+        prove whole.end_of(count) == window.bytes.size
+        a_file_ends_in_the_window(stream, settings, window.offset, count + 1, gap.end())
+        prove window.ends_before_a_large_file(settings, whole)
+      } else {
+        prove window.ends_with_a_long_run(settings)
+      }
+
+      cuts.the_front_is_enough(settings, window, whole)
+    } else {
+      prove window == whole
+    }
+  }
+}
