@@ -373,24 +373,10 @@ export fn Chunker.next(edit self) -> Piece? {
   if @progress.zero_count > 0 { return @next_zeros() }
   if @gaps.first() is some(gap) and gap.offset == @progress.offset { return @next_gap() }
 
-  // Nothing after a gap can move a cut that's before it.
-  needed = if @is_finished or not @gaps.is_empty() {
-    1
-  } else {
-    cuts.window_size(@progress.settings)
+  match try @choose_cut() {
+    :data(size) => @next_data(size)
+    :zero_run => @next_zeros()
   }
-
-  prove @gaps.is_empty() or @before_gap().size > 0
-  cut = if @pending().size >= needed {
-    cuts.first_cut(@progress.settings, @window())
-  } else {
-    if @ended_offset <= @progress.offset { return none }
-    try @early_cut()
-  }
-
-  :data(size) = cut else return @next_zeros()
-  @advance(size)
-  Piece { kind: :data, offset: @progress.offset - size, size }
 }
 
 // Returns the bytes of the data piece that the latest call of `next` returned, or no bytes if it
@@ -457,6 +443,30 @@ fn Chunker.window(self) -> Window {
 // Whether the client has said that the last byte given was the last of its file.
 fn Chunker.has_file_ended(self) -> Bool { @is_finished or @ended_offset == @push_offset() }
 
+// Chooses where the next piece ends, or returns none if more of the stream has to come first.
+fn Chunker.choose_cut(edit self) -> Cut? {
+  proved require @gaps.size == 0 or @gaps[0].offset > @progress.offset
+
+  prove @gaps.is_empty() or @before_gap().size > 0
+  if @has_whole_window() {
+    cuts.first_cut(@progress.settings, @window())
+  } else if @owes_an_ended_file() {
+    @early_cut()
+  } else {
+    none
+  }
+}
+
+// Whether the window has all the bytes that it ever will. It may stop short at the end of the
+// stream, or at a gap, since nothing after a gap can move a cut that's before it.
+fn Chunker.has_whole_window(self) -> Bool {
+  if @is_finished or not @gaps.is_empty() { return not @pending().is_empty() }
+  @pending().size >= cuts.window_size(@progress.settings)
+}
+
+// Whether `end_file` has been called for a file that isn't yet all in pieces.
+fn Chunker.owes_an_ended_file(self) -> Bool { @progress.offset < @ended_offset }
+
 // Chooses a cut with less than a window, since a file in it has ended.
 fn Chunker.early_cut(edit self) -> Cut? {
   proved require @progress.offset < @ended_offset and not @is_finished
@@ -471,6 +481,13 @@ fn Chunker.early_cut(edit self) -> Cut? {
   proof sees_its_group(self, group)
   @group = group
   cut
+}
+
+fn Chunker.next_data(edit self, size: Size) -> Piece {
+  proved require size <= @before_gap().size
+
+  @advance(size)
+  Piece { kind: :data, offset: @progress.offset - size, size }
 }
 
 // Counts the zeros of a long run in place of keeping them, and returns the run once it has ended.
