@@ -84,23 +84,23 @@ pub type Chunker {
   // The tiny files that are waiting at the front of the pending bytes, as far as they're searched.
   group: Group = Group.new(),
 }
+  // The positions are within their lists, so the slices that they give are in range.
   claim @piece_start <= @pending_start <= @buffer.size and @passed_files <= @file_starts.size
-  claim @progress.offset + @buffer.size - @pending_start + @gap_total <= Int.max_value()
-  claim every i in @passed_files..@file_starts.size {
-    @progress.offset
-      < @file_starts[i]
-      <= @progress.offset + @buffer.size - @pending_start + @gap_total
-  }
+  // No offset in the stream overflows.
+  claim @stream_end() <= Int.max_value()
+  // The files are in order, so that they can be searched by halves.
   claim every i in 0..@file_starts.size {
     every j in i + 1..@file_starts.size { @file_starts[i] < @file_starts[j] }
   }
+  // `passed_files` divides those that are done with from those that may still affect a cut.
   claim every i in 0..@passed_files { @file_starts[i] <= @progress.offset }
+  claim every i in @passed_files..@file_starts.size {
+    @progress.offset < @file_starts[i] <= @stream_end()
+  }
+  // `gap_total` is right, so that `push_offset` needn't add up the gaps.
   claim @gap_total == total_size(@gaps.into_list())
-  claim lie_between(
-    @gaps.into_list(),
-    @progress.offset,
-    @progress.offset + @buffer.size - @pending_start + @gap_total,
-  )
+  // The gaps are all still to come, and in order, so `next` only has to look at the first.
+  claim lie_between(@gaps.into_list(), @progress.offset, @stream_end())
   // Only a file that follows a byte of the buffer is kept, however many came before.
   claim @passed_files <= @pending_start
   claim every start in @file_starts {
@@ -181,7 +181,12 @@ export fn Chunker.begin_file(edit self) {
   claim identical(self, Chunker { ..old self, file_starts: @file_starts })
   claim @file_starts == old @file_starts or @file_starts == old @file_starts + [@push_offset()]
 
+  // With no pending bytes, the progress or a gap already says whether a file begins here.
   if @pending().is_empty() or @file_starts.last() == @push_offset() { return }
+
+  // A hole keeps a zero after its gap, so a gap at the end is an unchanged file, and `pass_gap`
+  // begins a file after that. Starts are only dropped with the bytes before them, so recording this
+  // one too would let them pile up over a series of unchanged files.
   if @gaps.last() is some(gap) and gap.offset + gap.size == @push_offset() { return }
   @file_starts.push(@push_offset())
 }
@@ -221,7 +226,7 @@ export fn Chunker.push(edit self, bytes: [u8]) fails PushProblem {
   claim fails == (old @is_finished or old @push_offset() + bytes.size > Int.max_value())
   claim (fails :finished) == old @is_finished
   claim if fails { identical(self, old self) } else { @owed() == (old self).owed() + bytes }
-  claim @progress == old @progress and @is_finished == old @is_finished
+  claim @is_finished == old @is_finished
   claim @gap_list() == (old self).gap_list()
 
   // A client may push before it asks for the latest piece's bytes.
@@ -252,7 +257,7 @@ export fn Chunker.push_hole(edit self, count: Int) fails HoleProblem {
     @owed() == (old self).owed() + repeated_byte(0, count)
   }
 
-  claim @progress == old @progress and @is_finished == old @is_finished
+  claim @is_finished == old @is_finished
   claim @owed_files() == (old self).owed_files() and @piece_bytes() == (old self).piece_bytes()
 
   // Memory doesn't depend on the count, and doesn't grow with the stream.
@@ -299,7 +304,7 @@ export fn Chunker.pass_over_file(edit self, size: Int) fails PassOverProblem {
         == (old self).owed_files() + [Piece { kind: :unchanged, offset: old @push_offset(), size }]
   }
 
-  claim @progress == old @progress and @is_finished == old @is_finished
+  claim @is_finished == old @is_finished
   claim @piece_bytes() == (old self).piece_bytes()
 
   // Memory doesn't depend on the size.

@@ -146,6 +146,9 @@ pub fn resumes_at_the_next_file(edit chunker: Chunker, stream: Stream) -> (Piece
   }
 
   piece = try next_follows(edit chunker, stream)
+
+  // A run is only returned once it has ended. The proof takes a long search without this.
+  prove chunker.progress.zero_count == 0 and chunker.progress.offset == piece.end()
   (piece, resume_follows(chunker, stream))
 }
 

@@ -23,6 +23,12 @@ spec fn with_gaps(bytes: [u8], offset: Int, gaps: [Gap]) -> [u8] {
   bytes[..before] + repeated_byte(0, gap.size) + with_gaps(bytes[before..], gap.end(), gaps[1..])
 }
 
+// Where the stream ends, as far as it has been given. Chunker's own claims use this in place of
+// `push_offset`, so that they don't rest on the code that they check.
+spec fn Chunker.stream_end(self) -> Int {
+  @progress.offset + @buffer.size - @pending_start + @gap_total
+}
+
 spec fn Chunker.gap_list(self) -> [Gap] { @gaps.into_list() }
 
 // The stream from the progress's offset on, as far as it has been given. Zeros stand in for the
