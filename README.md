@@ -1,52 +1,64 @@
 # chunker
 
-A library for C programs that cuts a backup stream at places chosen by its content, so that
-unchanged data tends to give identical pieces. You read the files, and fingerprint and upload the
-pieces. It does no input or output of its own.
+This is a library for a backup client that's written in C. It cuts the client's files into *pieces*, at
+places that are chosen by their content. Data that hasn't changed then tends to give the same pieces as
+last time, even if it has moved, so the backup service only has to store the few that are new.
 
-**The sizes of the pieces can reveal that a known file is in a backup,** even if the pieces are
-encrypted, because the checksum has no secret key.
+You read the files and push their bytes, one file after another, as a single *stream*. The library gives
+back the pieces, for you to fingerprint and upload, and small *checkpoints*, from which you can resume an
+interrupted backup. It does no input or output of its own.
 
-## Building and running it
+It's proved that the pieces rebuild your data exactly. For streams of up to 256 TiB, it's also proved that
+neither the sizes of your pushes nor an interruption moves a cut. How much you save after an edit is only
+tested. [What's proved](#whats-proved) and [What's only tested](#whats-only-tested) give the details and
+the limits. Before you rely on the library, read the [two warnings](#two-warnings) too.
+
+## A first example
+
+In this folder, build the library and `pieces`, which is a demo that lists the pieces of some files.
 
     stet release chunker.stet --lib c -o dist/c
     cc -O2 -iquote dist/c hosts/c/pieces.c dist/c/libchunker.a -o dist/pieces
-    dist/pieces SPEC.md dist/c/libchunker.a
 
-[hosts/c/pieces.c](hosts/c/pieces.c) is a small caller. It prints each piece's kind, offset, size
-and fingerprint, and then a checkpoint of 132 characters, which holds all that "Resuming a backup"
-says to keep. Given the same names, `dist/pieces --resume CHECKPOINT FILE...` prints the lines that
-came after that one. If it refuses to resume, it says why, prints no piece and exits with 1.
-For a usage error, it prints its usage and exits with 2.
-To resume inside a pipe, or any input that can't seek, give it from its start again. Getting to the
-place then costs about what reading that far does.
+Now make a file, and a copy that has ten more bytes in the middle. Print the kind, offset, size and
+fingerprint of each of their pieces.
 
-The word `--unchanged` before a name marks that one file, as in `dist/pieces a --unchanged b c`. It
-isn't read, and its line is `unchanged OFFSET SIZE -` and a checkpoint. But it's read as usual if it's
-reported as tiny or empty, isn't a regular file, or is the one that the run resumes inside. The marks
-may differ when you resume. Where the system can say where a file's holes are, they aren't read either.
+```sh
+seq 1 50000 >dist/monday
+sed '25000s/$/ is edited/' dist/monday >dist/tuesday
+dist/pieces dist/monday | cut -d' ' -f1-4
+echo
+dist/pieces dist/tuesday | cut -d' ' -f1-4
+```
 
-After each file it calls `end_file` and writes out its lines, so they're there if the next file blocks or
-is missing. A group of tiny files may still be waiting, as "When a file ends" says.
+```output
+data 0 39582 fb19ec8b6635241e
+data 39582 73152 1d6536965fe2d2c4
+data 112734 26628 7eb7aa34e7063ba8
+data 139362 26032 517359815e4d588e
+data 165394 50844 f318074420b012ae
+data 216238 39869 2d06a14749d0ef85
+data 256107 32480 7615ac99cd253e3f
+data 288587 307 d435bd11700b8cbb
 
-At the first write that fails, it says so on standard error and exits with 1, without touching another
-name. That includes a full pipe that doesn't block, and one whose reader has gone. What it has written is
-always the front of the full listing, but the last line may be cut short, as it may if the run is killed.
-**If the last line doesn't end with a newline, drop it before you resume,** and use the checkpoint of the
-line before. If there's no whole line, run the same command again.
+data 0 39582 fb19ec8b6635241e
+data 39582 73152 1d6536965fe2d2c4
+data 112734 26638 da1dc4b5a9d0f937
+data 139372 26032 517359815e4d588e
+data 165404 50844 f318074420b012ae
+data 216248 39869 2d06a14749d0ef85
+data 256117 32480 7615ac99cd253e3f
+data 288597 307 d435bd11700b8cbb
+```
 
-If a regular file's size or modification time differs between opening it and reaching its end, `pieces`
-names it on standard error as changed, before it writes the line with its last byte. Those lines may
-describe contents that the file never had, so back it up again. The run goes on, and exits with 3, or
-with 1 if anything failed. It's the opened file that counts, so deleting or replacing its name is no change.
+Only the third piece is new. The five after it begin ten bytes later, but have the same sizes and
+fingerprints. So Tuesday's backup uploads 26,638 of the file's 288,904 bytes.
 
-- Pipes, devices and files that are passed over aren't checked.
-- **A change that keeps both the size and the time isn't noticed,** nor is one that's undone, with the
-  time put back, before the file's end is reached.
-- **Nor is a change that falls between a run and its resumption,** or one that a run was interrupted
-  too soon to report. A resumed run doesn't repeat an earlier run's warnings, so keep those.
+## Calling it from C
 
-## Calling it
+Make a chunker, call `begin_file` before each file, and push that file's bytes in blocks of any size.
+After each push, *collect* the pieces that are ready, by calling `next` until it returns none. After the
+last file, call `finish` and collect the rest. A long run of zeros comes back as just a length.
 
 ```c
 #include <stdio.h>
@@ -78,13 +90,96 @@ int main(void) {
   collect(chunker);
 
   chunker_Chunker_finish(chunker);
-  collect(chunker);  // Prints "5 bytes of data" and "99995 zeros".
+  collect(chunker);
   chunker_drop_Chunker(chunker);
 }
 ```
 
+Save that as client.c, build it with `cc -iquote dist/c client.c dist/c/libchunker.a -o dist/client`, and
+run `dist/client`. It prints this:
+
+```output
+5 bytes of data
+99995 zeros
+```
+
+The header, dist/c/chunker.h, describes each call. This page mostly leaves out their prefix, so `next`
+means `chunker_Chunker_next`.
+
 Use a chunker on one thread at a time. Separate chunkers share nothing. Running out of memory aborts
 the process, unless the call is inside `chunker_TRY`, which chunker_rt.h describes.
+
+## Where it cuts
+
+A rolling checksum of the piece's last 64 bytes picks out places to cut, which are called *marks*. It also
+picks four times as many *fallbacks*, for a piece that would grow too long without a mark.
+
+A file that's shorter than `tiny_file_size` is *tiny*. Tiny files that come one after another share a
+piece, which is called a *group*, so that you don't have to store a piece for each.
+
+- A *long run* of zeros, which is at least `min_zero_run` of them in a row in one file, is one piece. It
+  may be of any length, but stops at the end of its file.
+- Other pieces of a file that isn't tiny end at the first mark, long run or end of the file. If there's
+  none within the maximum size, the piece ends at its last fallback, or failing that, at the maximum.
+- A tiny file is never split. A group ends with the first file that has a mark, or before a file that
+  isn't tiny. If the next tiny file wouldn't fit, it ends with the last file that has a fallback, or
+  failing that, with the last that fits.
+
+So a piece may be below the minimum size, at a file's edge or before a long run. Only the maximum is absolute.
+
+Each setting is a number of bytes, in a `uint32_t`. `chunker_Chunker_new` refuses any that are outside
+these limits.
+
+| Setting | Default | Meaning |
+|-|-|-|
+| `min_size` | 16 KiB | The checksum never cuts a piece shorter than this. At least 1. |
+| `average_size` | 64 KiB | The mean size of a large file's pieces, if the maximum is well above it. From `min_size` to `max_size`. |
+| `max_size` | 256 KiB | No data piece is longer. |
+| `min_zero_run` | 16 KiB | This many zeros in a row in one file are a long run. From 1 to `max_size`. |
+| `tiny_file_size` | 16 KiB | A shorter file is tiny. At most `min_zero_run`, and 0 turns grouping off. |
+
+Two kinds of settings are accepted, but work badly:
+
+- **A `min_size` below 64.** A long stretch of one byte value can then be cut into pieces of a few
+  dozen bytes, at under 1 MB/s.
+- **An `average_size` close to `min_size`.** The cuts take longer to recover after an insertion or a
+  deletion, and if the two are equal they never do. If they're less than 8 apart, nearly empty data
+  is also slow where `min_zero_run` is far above them. Keep the average at least twice the minimum.
+
+## Two warnings
+
+### The sizes can reveal a known file
+
+The checksum has no secret key, so a file that isn't tiny is cut into the same sizes in every backup that
+has the same settings. **The sizes of the pieces can therefore reveal that a known file is in a backup,**
+even if the pieces are encrypted.
+
+### Files where one record makes the rest new
+
+In some files, **deleting or inserting one record can make every piece after it new,** even with the default
+settings. Curing that would move the cuts of stored backups, so it stays.
+
+- **Which files it hits.** Those whose records all have one length, below `min_size`, and share text that
+  happens to have a mark, such as a log with lines of fixed width, or a table with the same header in each
+  record. Every record then has a mark, so the cuts just count records, and seldom return to their old
+  places. With the defaults, each 64 bytes in a row of the shared text have a mark about once in 49,000.
+  That's rare for short lines, but about 1 format in 50 if the records share 1 KiB. A long list of tiny
+  files of one size can be hit in the same way, with each file as a record.
+- **What it costs.** You upload and store the file again from the edit to its end, and so all of it if
+  the first record goes, each time that happens. No data is lost. Appending records, or changing one
+  where it stands, still costs little.
+- **How to recognize it.** Nearly all of the file's pieces have the same size, which is a whole number of
+  records, and is `min_size` or less than one record more. If a record has several marks, a few sizes close
+  to that may take turns. Most files' pieces vary widely, around `average_size`.
+
+For example:
+
+    seq -f '%07.0f INFO health check passed for the upstream service on port 2415, nothing to do' 100000 >log
+    sed 1d log >log2
+    dist/pieces log2 | cut -d' ' -f3 | sort -n | uniq -c
+
+Of log2's 524 pieces, 521 have 16,426 bytes, which is 191 lines. None is a piece of log, so removing 86
+bytes costs all 8.6 MB. With port 2414 there's no mark in the shared text, and one piece of 88 is new.
 
 ## When a file ends
 
@@ -111,8 +206,8 @@ int main(void) {
 
   chunker_PieceOrNone next;
   while ((next = chunker_Chunker_next(chunker)).is_some) {
-    printf("store %lld\n", (long long)next.value.size);  // Prints "store 5" and "store 99995".
-    if (next.value.offset + next.value.size >= file_end) puts("safe");  // Prints "safe".
+    printf("store %lld\n", (long long)next.value.size);
+    if (next.value.offset + next.value.size >= file_end) puts("safe");
   }
 
   // A real client opens its next file here, and calls `finish` after the last.
@@ -120,8 +215,14 @@ int main(void) {
 }
 ```
 
-- It works for a file that ends in zeros or a hole, and for one that has just been passed over. The
-  pieces stay ready if you give more before you collect them.
+```output
+store 5
+store 99995
+safe
+```
+
+- The call works for a file that ends in zeros or a hole, and for one that has just been passed over,
+  as in "A second backup". The pieces stay ready if you give more before you collect them.
 - The stream goes on, and the next byte begins a new file, with or without `begin_file`.
 - It's never refused. It does nothing if it's repeated, after `finish`, or before any byte has been
   given to a new or resumed stream.
@@ -137,8 +238,8 @@ Two calls give part of the stream without reading it, and can be mixed freely wi
 - **`pass_over_file`** gives a whole file by its size. It comes back as one `unchanged` piece with no
   bytes, which may be longer than the maximum, and you reuse the file's pieces from an earlier backup.
   It ends any file that was being pushed, and the next byte begins a new one. No other piece changes.
-- **`push_hole`** gives the current file's next bytes as a count of zeros. The pieces are those that
-  pushing the zeros would give, so a short run comes back as data.
+- **`push_hole`** gives the current file's next bytes as a *hole*, which is a count of zeros. The pieces
+  are those that pushing the zeros would give, so a short run comes back as data.
 
 Here the file from the example above hasn't changed, and there's a new one with a hole of 1 TiB.
 
@@ -175,19 +276,27 @@ int main(void) {
   chunker_Bytes head = {(const uint8_t *)"head", 4};
   if (chunker_Chunker_push(chunker, head).kind != chunker_NothingOrPushProblem_ok) return 1;
   if (chunker_Chunker_push_hole(chunker, 1LL << 40).kind != chunker_NothingOrHoleProblem_ok) return 1;
-  collect(chunker);  // Prints "data 0 4".
+  collect(chunker);
 
   // If this fails with chunker_PassOverProblem_tiny, a real client pushes the file instead.
   if (chunker_Chunker_pass_over_file(chunker, 100000).kind != chunker_NothingOrPassOverProblem_ok) return 1;
-  collect(chunker);  // Prints "zeros 4 1099511627776".
+  collect(chunker);
 
   chunker_Chunker_finish(chunker);
-  collect(chunker);  // Prints "data 1099511627780 5" and "zeros 1099511627785 99995".
+  collect(chunker);
   chunker_drop_Chunker(chunker);
 }
 ```
 
-The library sees only a size, so it can't check either of these, and nor does `pieces`:
+```output
+data 0 4
+zeros 4 1099511627776
+data 1099511627780 5
+zeros 1099511627785 99995
+```
+
+The library sees only the size of a file that you pass over, so it can't check either of these, and nor
+does `pieces`:
 
 - **You have to know that the file is unchanged.** If it isn't, your backup has its old contents.
 - **You have to know that the earlier backup had the same settings and checkpoint version,** which is
@@ -226,68 +335,71 @@ end, and then the rest of the list as usual. The offsets go on from those of the
 - **Don't find the place by counting the stream's offset through the files.** The earlier ones are
   *finished*, and may have grown, shrunk or gone since. Don't open them.
 - **Refuse to resume** if the piece ended inside a file that no longer has a byte at that place, or if
-  the list is too short to hold the piece.
+  the list is too short to hold the piece. The library can't tell, and if you give it no more of an
+  unfinished file, it joins the next file on.
 - **Nothing notices an edit before the place in the unfinished file, or a different list of names.**
   Neither the library nor `pieces` does, so your client has to check for those.
 
 A checkpoint can also be taken after `next` returns none, but in a long run of zeros it may then be later
 than the latest piece's end. Its place is the `chunker_Chunker_push_offset` of a chunker resumed from it.
 
-## Where it cuts
+## The demo
 
-Each setting is a number of bytes, in a `uint32_t`.
+    pieces [--resume CHECKPOINT] [--unchanged] FILE [[--unchanged] FILE]...
 
-| Setting | Default | Meaning |
-|-|-|-|
-| `min_size` | 16 KiB | The checksum never cuts a piece shorter than this. At least 1. |
-| `average_size` | 64 KiB | The mean size of a large file's pieces, if the maximum is well above it. From `min_size` to `max_size`. |
-| `max_size` | 256 KiB | No data piece is longer. |
-| `min_zero_run` | 16 KiB | This many zeros in a row in one file are a *long run*. From 1 to `max_size`. |
-| `tiny_file_size` | 16 KiB | A shorter file is *tiny*. At most `min_zero_run`, and 0 turns grouping off. |
+[hosts/c/pieces.c](hosts/c/pieces.c) is a small client that uses every call above, with the default
+settings. For each piece it prints a line with the kind, offset, size and fingerprint, and then a
+checkpoint of 132 characters, which holds all that "Resuming a backup" says to keep. Its fingerprint
+only stands in for the cryptographic hash that a real client needs.
 
-Two kinds of settings are accepted, but work badly:
+After each file it calls `end_file` and writes out its lines, so they're there if the next file blocks or
+is missing. A group of tiny files may still be waiting, as "When a file ends" says.
 
-- **A `min_size` below 64.** A long stretch of one byte value can then be cut into pieces of a few
-  dozen bytes, at under 1 MB/s.
-- **An `average_size` close to `min_size`.** The cuts take longer to recover after an insertion or a
-  deletion, and if the two are equal they never do. If they're less than 8 apart, nearly empty data
-  is also slow where `min_zero_run` is far above them. Keep the average at least twice the minimum.
+| Exit code | Meaning |
+|-|-|
+| 0 | All went well. |
+| 1 | Something failed, and standard error says what. |
+| 2 | The arguments were wrong, and standard error has the usage. |
+| 3 | Nothing failed, but a file changed while it was read. |
 
-A rolling checksum of the piece's last 64 bytes picks out *marks*, and four times as many *fallbacks*.
+### Resuming
 
-- A long run of zeros is one piece, of any length.
-- Other pieces of a file that isn't tiny end at the first mark, long run or end of the file. If there's
-  none within the maximum, the piece ends at its last fallback, or failing that, at the maximum.
-- Tiny files that come together are grouped, and never split. A group ends with the first file that
-  has a mark, or before a file that isn't tiny. If the next tiny file wouldn't fit, it ends with the
-  last file that has a fallback, or failing that, with the last that fits.
+Given a line's checkpoint and the same names, `pieces --resume CHECKPOINT FILE...` prints the lines that
+came after that one. If it refuses to resume, it says why, prints no piece and exits with 1.
+To resume inside a pipe, or any input that can't seek, give it from its start again. Getting to the
+place then costs about what reading that far does.
 
-## Files where one record makes the rest new
+**If the last line doesn't end with a newline, drop it before you resume,** and use the checkpoint of the
+line before. A line can be cut short like that if a write fails or the run is killed. If there's no whole
+line, run the same command again.
 
-In some files, **deleting or inserting one record can make every piece after it new,** even with the default
-settings. Curing that would move the cuts of stored backups, so it stays.
+### Unchanged files and holes
 
-- **Which files it hits.** Those whose records all have one length, below `min_size`, and share text that
-  happens to have a mark, such as a log with lines of fixed width, or a table with the same header in each
-  record. Every record then has a mark, so the cuts just count records, and seldom return to their old
-  places. With the defaults, each 64 bytes in a row of the shared text have a mark about once in 49,000.
-  That's rare for short lines, but about 1 format in 50 if the records share 1 KiB. A long list of tiny
-  files of one size can be hit in the same way, with each file as a record.
-- **What it costs.** You upload and store the file again from the edit to its end, and so all of it if
-  the first record goes, each time that happens. No data is lost. Appending records, or changing one
-  where it stands, still costs little.
-- **How to recognize it.** Nearly all of the file's pieces have the same size, which is a whole number of
-  records, and is `min_size` or less than one record more. If a record has several marks, a few sizes close
-  to that may take turns. Most files' pieces vary widely, around `average_size`.
+The flag `--unchanged` applies to the one name after it, as in `pieces a --unchanged b c`. That file
+isn't read, and its line is `unchanged OFFSET SIZE -` and a checkpoint. But it's read as usual if it's
+reported as tiny or empty, isn't a regular file, or is the one that the run resumes inside. **Nothing
+checks that the file really is unchanged.** You may flag different files when you resume.
 
-For example:
+Where the system can say where a file's holes are, they aren't read either.
 
-    seq -f '%07.0f INFO health check passed for the upstream service on port 2415, nothing to do' 100000 >log
-    sed 1d log >log2
-    dist/pieces log2 | cut -d' ' -f3 | sort -n | uniq -c
+### When a write fails
 
-Of log2's 524 pieces, 521 have 16,426 bytes, which is 191 lines. None is a piece of log, so removing 86
-bytes costs all 8.6 MB. With port 2414 there's no mark in the shared text, and one piece of 88 is new.
+At the first write that fails, `pieces` says so on standard error and exits with 1, without touching
+another name. That includes a full pipe that doesn't block, and one whose reader has gone. What it has
+written is always the front of the full listing, so you can resume from its last whole line.
+
+### When a file changes
+
+If a regular file's size or modification time differs between opening it and reaching its end, `pieces`
+names it on standard error as changed, before it writes the line with its last byte. Those lines may
+describe contents that the file never had, so back it up again. The run goes on, and exits with 3, or
+with 1 if anything failed. It's the opened file that counts, so deleting or replacing its name is no change.
+
+- Pipes, devices and files that are passed over aren't checked.
+- **A change that keeps both the size and the time isn't noticed,** nor is one that's undone, with the
+  time put back, before the file's end is reached.
+- **Nor is a change that falls between a run and its resumption,** or one that a run was interrupted
+  too soon to report. A resumed run doesn't repeat an earlier run's warnings, so keep those.
 
 ## Speed and memory
 
@@ -377,31 +489,28 @@ The rules about where cuts fall, which pieces wait and what a resumed backup giv
 
 ## What's only tested
 
-- That cuts don't move between releases. tests/known_cuts.tests holds the cuts that version 1 makes in
+- **Cuts don't move between releases.** tests/known_cuts.tests holds the cuts that version 1 makes in
   known streams, with the default sizes and three others. They cover the defaults and the checksum's
   table too. If they have to change, it's up to the programmer to raise the checkpoints' version.
-- That looking at the whole stream would give the same cuts. They are compared with a plain model,
-  tests/model.tests, on generated streams, from the smallest sizes to above the defaults.
-- That an ended group of tiny files waits no longer than it has to. tests/ended_files.tests compares
-  that with the model. It also tests that pieces come no sooner for a client that never calls `end_file`.
-- That pieces have about the average size, and that after an edit the cuts soon fall where they did.
-  Both depend on the data, and neither holds for the "Files where one record makes the rest new".
-  [test/demo/records.sh](test/demo/records.sh) runs that section's example.
-- That other damage to a checkpoint is noticed. Its CRC-32 is no defense against forgery, and a
-  forged one is accepted even if no stream could lead to it.
-- What's allocated for the bytes that are kept, and that dropping a chunker frees it.
-  [test/library/memory.c](test/library/memory.c) counts it in the built library, at real sizes.
-- That the time for a hole or an unchanged file doesn't depend on its length. The tests give lengths
-  of up to 2^63 - 1, and memory.c gives a million of 1 TiB each.
-- That awkward data isn't many times slower than random data. [test/library/speed.c](test/library/speed.c)
-  times four kinds of it with 15 settings, none of the two kinds that work badly. It also times
-  `end_file` after each of many tiny files.
-- The C callers, which run on real files and on streams of 5 GiB. That includes finding the file and
-  the place to resume at, which is the client's job. [test/demo/changes_before_resuming.sh](test/demo/changes_before_resuming.sh)
-  resumes `pieces` from every line, after its files have grown, shrunk or gone.
-  [test/demo/unchanged_files.sh](test/demo/unchanged_files.sh) does so with other marks, and
-  [test/demo/holes.sh](test/demo/holes.sh) with sparse files, also where the system misreports them.
-  [test/demo/ended_files.sh](test/demo/ended_files.sh) gives it a next file that's missing or blocks.
-  [test/demo/failed_writes.sh](test/demo/failed_writes.sh) makes its output fail, all through a listing.
-  [test/demo/changes_while_reading.sh](test/demo/changes_while_reading.sh) changes files at each moment of their reading.
-  [test/demo/pipes.sh](test/demo/pipes.sh) times resuming inside a pipe.
+- **Looking at the whole stream would give the same cuts.** They are compared with a plain model on
+  generated streams, from the smallest sizes to above the defaults.
+- **An ended group of tiny files waits no longer than it has to.** That's compared with the model too.
+  Another test shows that pieces come no sooner for a client that never calls `end_file`.
+- **Pieces have about the average size, and after an edit the cuts soon fall where they did.** Both
+  depend on the data, and neither holds for the "Files where one record makes the rest new". The numbers
+  in that section's example are tested too.
+- **Other damage to a checkpoint is noticed,** beyond the kinds above. Its CRC-32 is no defense against
+  forgery, and a forged one is accepted even if no stream could lead to it.
+- **What's allocated stays within the limits in "Speed and memory", and dropping a chunker frees it.**
+  It's counted in the built library, at real sizes.
+- **The time for a hole or an unchanged file doesn't depend on its length.** The tests give lengths of
+  up to 2^63 - 1, and a million of 1 TiB each.
+- **Awkward data isn't many times slower than random data.** Four kinds of it are timed with 15
+  settings, none of the two kinds that work badly. So is calling `end_file` after each of many tiny files.
+- **The built library works from C.** It's run on streams of up to 5 GiB, and on this page's examples.
+- **The demo does what this page says.** That includes finding the file and the place to resume at,
+  which is the client's job. It's resumed from every line of its listings, also after files have grown,
+  shrunk or gone. It's given pipes, sparse files, files that are missing, block or change as they're read,
+  and an output that fails.
+
+To check all of this, run `stet prove --thorough` and then `stet test --thorough --scripts`.

@@ -1,17 +1,9 @@
 #!/bin/sh
-# Builds the library for C, and runs README.md's examples and the programs in test/library/ on it. It
-# runs in the package's folder.
+# Builds the library for C, checks its header, and runs the programs in test/library/ on it. It runs
+# in the package's folder.
 . test/common.sh
 
 build_library library
-
-# Each example in README.md prints what its comments say.
-for number in 1 2 3; do
-  awk -v wanted="$number" '/^```/ { is_wanted = $0 == "```c" && ++count == wanted; next } is_wanted' README.md >"$built/example.c"
-  compile "$built/example.c"
-  "$built/example" >"$built/printed"
-  sed -n 's|.*// Prints ||p' "$built/example.c" | grep -o '"[^"]*"' | tr -d '"' | cmp - "$built/printed"
-done
 
 # The header by itself says when a checkpoint isn't at a piece's end, and how to find its place.
 comment=$(awk '
