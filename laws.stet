@@ -185,7 +185,7 @@ pub fn next_follows(edit chunker: Chunker, stream: Stream) -> Piece? {
   spec before = chunker
   next = chunker.next()
   prove chunker.has_moved_on_from(before)
-  prove chunker.has_taken(before, next)
+  prove chunker.has_taken(before, next)  // The lemma knows `next` only by these two facts.
   proof a_step_follows(before, chunker, next, stream)
   prove if next is some(piece) and piece.kind is :data {
     chunker.piece_bytes() == stream.bytes[piece.offset..piece.end()]
